@@ -1,0 +1,20 @@
+// The hardware, as the controller sees it.
+
+// The sensors are read once in each tick.
+pub const ticks_per_second = 50
+
+// The heater's power, from off to full.
+pub const full_power = 1 << 16
+pub type Power = Int where 0 <= it <= full_power
+
+// The conditions that the columns are built for.
+pub const oven_millidegrees = 80_000
+pub const carrier_pascals = 400_000
+
+pub data Readings { millidegrees: i32, pascals: i32 }
+
+pub port Instrument {
+  // Waits for the next tick, and reads every sensor.
+  read() -> Readings
+  heat(power: Power)
+}
