@@ -3,6 +3,14 @@
 // The sensors are read once in each tick.
 pub const ticks_per_second = 50
 
+// A run lasts five minutes from the injection.
+pub const run_ticks = 300 * ticks_per_second
+pub type Tick = Int where 0 <= it <= run_ticks
+
+// The detector has a 24-bit converter.
+pub const full_scale = (1 << 24) - 1
+pub type Counts = Int where 0 <= it <= full_scale
+
 // The heater's power, from off to full.
 pub const full_power = 1 << 16
 pub type Power = Int where 0 <= it <= full_power

@@ -1,0 +1,194 @@
+import math { tau }
+import random
+
+// A Gaussian peak. Its time and its width, which is one deviation, are in ticks.
+data Bump { tick: Int, width: Int, area: Int }
+
+fn draw(bumps: [Bump], climb_per_tick: F64 = 0.0, noise: F64 = 0.0, seed: Int = 1) -> List<Counts> {
+  var rng = random.new(seed)
+  var levels = List.filled_by(run_ticks, tick => 100_000.5 + climb_per_tick * F64(tick))
+  for bump in bumps {
+    width = F64(bump.width)
+    for tick in max(bump.tick - 8 * bump.width, 0)..min(bump.tick + 8 * bump.width, run_ticks) {
+      distance = F64(tick - bump.tick) / width
+      levels[tick] += F64(bump.area) / (width * tau.sqrt()) * (-0.5 * distance * distance).exp()
+    }
+  }
+
+  levels.map(level => (level + noise * rng.normal()).to_int_clamped(0, full_scale))
+}
+
+fn integrate(signal: [Counts]) -> List<Peak> {
+  var integrator = Integrator()
+  for reading in signal { integrator.push(reading) }
+  integrator.finish()
+}
+
+fn expect_peaks(signal: [Counts], bumps: [Bump], per_thousand: Int, noise_area: Int = 0) {
+  peaks = integrate(signal)
+  expect peaks.size == bumps.size
+  for at, bump in bumps {
+    expect (peaks[at].tick - bump.tick).abs() <= bunch_ticks
+    expect (peaks[at].area - bump.area).abs() <= bump.area * per_thousand / 1000 + noise_area
+  }
+}
+
+test "noise on a sloping baseline isn't a peak" {
+  expect integrate(draw([], climb_per_tick: each(-0.02, 0.0, 0.02), noise: 10.0)).is_empty()
+}
+
+test "large and small peaks are measured above a sloping, noisy baseline" {
+  bumps = [
+    Bump { tick: 2500, width: 30, area: 500_000_000 },
+    Bump { tick: 5000, width: 50, area: 10_000_000 },
+    Bump { tick: 10_500, width: 100, area: 1_000_000 },
+  ]
+
+  climb_per_tick = each(-0.02, 0.02)
+  expect_peaks(draw(bumps, climb_per_tick), bumps, 1)
+
+  // Noise in the baseline's two ends moves a broad peak's area by about 1,250 for each deviation.
+  expect_peaks(draw(bumps, climb_per_tick, noise: 10.0), bumps, 1, noise_area: 4000)
+}
+
+test "fused peaks are divided at their valley" {
+  bumps = [
+    Bump { tick: 5000, width: 50, area: 10_000_000 },
+    Bump { tick: 5250, width: 50, area: 8_000_000 },
+  ]
+
+  expect_peaks(draw(bumps), bumps, 5)
+}
+
+test "a small peak just ahead of a huge one keeps its area" {
+  bumps = [
+    Bump { tick: 2250, width: 30, area: 5_000_000 },
+    Bump { tick: 2500, width: 32, area: 450_000_000 },
+  ]
+
+  expect_peaks(draw(bumps), bumps, 5)
+}
+
+test "a reading at either end of the scale is a flaw" {
+  var signal = draw([])
+  signal[7000] = each(0, full_scale)
+  expect integrate(signal) fails :off_scale
+}
+
+test "a peak that the run's end cuts off is a flaw" {
+  expect integrate(draw([
+    Bump { tick: run_ticks - 100, width: 100, area: 1_000_000 },
+  ])) fails :unfinished_peak
+}
+
+test "32 peaks fit, and 33 are a flaw" {
+  bumps = List.filled_by(33, at => Bump { tick: 500 + 400 * at, width: 30, area: 1_000_000 })
+  expect_peaks(draw(bumps[..32]), bumps[..32], 1)
+  expect integrate(draw(bumps)) fails :too_many_peaks
+}
+
+test "a peak that nearly fills the run and the scale is measured exactly" {
+  signal = List<Counts>.filled_by(run_ticks, tick => 1 + 2390 * max(7000 - (tick - 7500).abs(), 0))
+  expect integrate(signal) == [Peak { tick: 7500, area: 2390 * 7000 * 7000 }]
+}
+
+fn positions(from: Int, to: Int) -> List<Int> { List.filled_by(max(to - from, 0), at => from + at) }
+
+// The plain version keeps the whole signal, and sums its readings afresh for each question.
+fn plain_sum(signal: [Counts], from: Int, to: Int) -> Int {
+  signal[from * 10..to * 10].sum(reading => Int(reading))
+}
+
+fn plain_level(signal: [Counts], at: Int) -> Int { plain_sum(signal, at - 2, at + 2) }
+
+// Returns the first position in from..=to whose key is least.
+fn first_least(from: Int, to: Int, key: fn(Int) -> Int) -> Int {
+  var best = from
+  for at in from..=to {
+    if key(at) < key(best) { best = at }
+  }
+
+  best
+}
+
+// Returns each position's direction: 1 for up, -1 for down and 0 for flat.
+fn plain_directions(signal: [Counts]) -> List<Int> {
+  List.filled_by(signal.size / 10 - 4, at => {
+    if at < 12 { return 0 }
+    slope = plain_sum(signal, at, at + 5) - plain_sum(signal, at - 5, at)
+    if slope.abs() > 600 { slope.sign() } else { 0 }
+  })
+}
+
+// Returns a cluster's peaks. Its first upward slope is at `rise`.
+fn plain_cluster(
+  signal: [Counts],
+  directions: [Int],
+  start: Int,
+  rise: Int,
+  end: Int,
+) -> List<Peak> {
+  first_level = plain_level(signal, start)
+  climb = plain_level(signal, end) - first_level
+  var peaks = List<Peak>(), from = start, up = rise
+  while from < end {
+    down = up + (directions[up..end].find(-1) else end - up)
+    next_up = down + (directions[down..end].find(1) else end - down)
+    apex = first_least(up, down, at => -plain_level(signal, at))
+    to = if next_up == end {
+      end
+    } else {
+      first_least(down, next_up, at => plain_level(signal, at))
+    }
+
+    // This is the baseline under each bunch, times a scale that keeps it whole.
+    scale = 8 * (end - start)
+    under = positions(from, to)
+      .sum(at => 2 * (end - start) * first_level + climb * (2 * (at - start) + 1))
+    area = plain_sum(signal, from, to) - under / scale
+    if area > 0 { peaks.push(Peak { tick: apex * 10, area }) }
+    (from, up) = (to, next_up)
+  }
+
+  peaks
+}
+
+// Returns none if the signal ends during a cluster.
+fn plain_peaks(signal: [Counts]) -> List<Peak>? {
+  directions = plain_directions(signal)
+  var peaks = List<Peak>(), done = 0
+  while directions[done..].find(1) is some(offset) {
+    rise = done + offset
+    end = try positions(rise + 30, directions.size)
+      .first_where(at => directions[at - 29..=at].all(direction => direction == 0))
+    peaks.append(plain_cluster(signal, directions, max(rise - 10, done), rise, end))
+    done = end
+  }
+
+  peaks
+}
+
+type Magnitude = Int where 0 <= it <= 5
+
+test "it agrees with the plain version" (shapes: [(u16, u8, Magnitude, Bool); 8], seed: u8) {
+  bumps = shapes.map(((tick, width, size, is_dip)) => Bump {
+    tick: Int(tick) * 997 % run_ticks,
+    width: 20 + Int(width),
+    area: if is_dip { -1000 * size } else { 300 * 10.pow(size) },
+  })
+
+  signal = draw(bumps, climb_per_tick: 0.01, noise: 10.0, seed: seed)
+  if plain_peaks(signal) is some(peaks) {
+    expect integrate(signal) == peaks
+  } else {
+    expect integrate(signal) fails :unfinished_peak
+  }
+}
+
+test "any staircase gives peaks in order, or a flaw" (steps: List<(Counts, u8)>) {
+  var signal = List<Counts>()
+  for (level, length) in steps { signal.grow_by(Int(length) * 7, level) }
+  signal.grow_to(run_ticks, 1)
+  peaks = integrate(signal[..run_ticks]) catch _ { return }
+  expect peaks.map(peak => peak.tick).is_sorted()
+}
