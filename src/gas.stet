@@ -54,3 +54,7 @@ pub fn Composition.of(amounts: PerComponent) -> Composition {
 }
 
 pub fn Composition.share(self, component: Component) -> Int { @shares[Int(component)] }
+
+// What the cylinder of reference gas is certified to hold.
+pub const certificate =
+  Composition.of([1000, 25_000, 896_000, 10_000, 50_000, 10_000, 3000, 3000, 1000, 1000])

@@ -19,10 +19,22 @@ pub type Power = Int where 0 <= it <= full_power
 pub const oven_millidegrees = 80_000
 pub const carrier_pascals = 400_000
 
-pub data Readings { millidegrees: i32, pascals: i32 }
+pub data Readings { millidegrees: i32, pascals: i32, detector: Counts }
+
+// Where the gas in the sample loop comes from.
+pub type Stream = sample | reference
 
 pub port Instrument {
   // Waits for the next tick, and reads every sensor.
   read() -> Readings
   heat(power: Power)
+  select(stream: Stream)
+
+  // The sample valve sweeps the loop into the short column, or lets the stream refill it.
+  inject()
+  refill()
+
+  // The backflush valve reverses the short column into the detector, or leads it into the slow one.
+  backflush()
+  forward()
 }

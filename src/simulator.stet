@@ -1,7 +1,11 @@
 // A simulated instrument. It works in floats and seconds, and the controller can see none of it
 // except through the port.
 import random
-import ./instrument { Instrument, Power, Readings, full_power, ticks_per_second }
+import ./columns { Columns }
+import ./gas { Composition, certificate }
+import ./instrument {
+  Instrument, Power, Readings, Stream, full_power, full_scale, ticks_per_second,
+}
 
 const tick_seconds = 1.0 / F64(ticks_per_second)
 
@@ -13,8 +17,17 @@ const oven_lag_seconds = 600.0
 const regulator_pascals = 400_000.0
 const regulator_lag_seconds = 8.0
 
+const baseline_counts = 100_000.0
+const counts_per_degree = 200.0
+
+const purge_ticks = 20 * ticks_per_second  // how long a stream takes to fill the sample loop
+
 pub type Simulator {
   rng: random.Rng,
+  sample: Composition,
+  pub readonly columns: Columns = Columns(),
+  stream: Stream = :sample,
+  filling_since: Int? = 0,  // the tick, or none while the sample valve is injecting
   pub readonly ticks: Int = 0,
   power: F64 = 0.0,
   heater_degrees: F64 = 0.0,
@@ -23,7 +36,12 @@ pub type Simulator {
 }
 
 // Returns an instrument that has just been switched on, cold and with no pressure.
-pub fn Simulator.new(seed: Int) -> Simulator { Simulator { rng: random.new(seed) } }
+pub fn Simulator.new(seed: Int, sample: Composition = certificate) -> Simulator {
+  Simulator { rng: random.new(seed), sample }
+}
+
+// Sets how much longer than new the columns take: 0.1 is a tenth longer.
+pub fn Simulator.set_drift(edit self, drift: F64) { @columns.drift = drift }
 
 // Moves a value one tick's way toward a target that it follows with a lag.
 inline fn approach(edit value: F64, target: F64, lag_seconds: F64) {
@@ -35,6 +53,10 @@ fn Simulator.advance(edit self) {
   approach(edit @heater_degrees, @power * full_power_degrees, heater_lag_seconds)
   approach(edit @degrees, room_degrees + @heater_degrees, oven_lag_seconds)
   approach(edit @pascals, regulator_pascals, regulator_lag_seconds)
+
+  // Gas moves faster through a column that's hotter, or has more pressure behind it.
+  speed = @pascals * (1.0 / regulator_pascals) * (1.0 + 0.015 * (@degrees - 80.0))
+  @columns.advance(speed * tick_seconds)
 }
 
 // Returns one byte of a random word as a number from -0.5 to 0.5.
@@ -49,11 +71,33 @@ pub Simulator is Instrument {
   fn read(edit self) -> Readings {
     @advance()
     word = @rng.next()
+    hiss = 17.0 * (noise(word, 2) + noise(word, 3) + noise(word, 4) + noise(word, 5))
+    signal = baseline_counts + counts_per_degree * @degrees + @columns.signal() + hiss
     Readings {
       millidegrees: digitize(@degrees * 1000.0 + 20.0 * noise(word, 0)),
       pascals: digitize(@pascals + 200.0 * noise(word, 1)),
+      detector: signal.to_int_clamped(0, full_scale),
     }
   }
 
   fn heat(edit self, power: Power) { @power = F64(power) / F64(full_power) }
+
+  fn select(edit self, stream: Stream) {
+    if stream != @stream { @filling_since = @filling_since.map(_ => @ticks) }
+    @stream = stream
+  }
+
+  fn inject(edit self) {
+    since = @filling_since else panic("the sample valve is already injecting")
+    if @ticks - since < purge_ticks { panic("the sample loop hasn't been purged") }
+    @filling_since = none
+
+    // No two puffs are quite the same size.
+    size = 1.0 + 0.001 * @rng.normal()
+    @columns.inject(if @stream is :sample { @sample } else { certificate }, size)
+  }
+
+  fn refill(edit self) { @filling_since = @filling_since else @ticks }
+  fn backflush(edit self) { @columns.backflush() }
+  fn forward(edit self) { @columns.forward() }
 }
