@@ -1,0 +1,89 @@
+// Takes the instrument through one run, a tick at a time: wait, inject, backflush and integrate.
+import ./instrument {
+  Instrument, Readings, Stream, carrier_pascals, oven_millidegrees, run_ticks, ticks_per_second,
+}
+import ./integrator { Integrator, Peak }
+import ./oven { Thermostat }
+import ./rejection { Condition, Rejection }
+
+const millidegree_tolerance = 100
+const pascal_tolerance = 2000
+
+// How long the conditions have to hold before an injection. That also purges the sample loop.
+const settle_ticks = 30 * ticks_per_second
+
+const max_wait_ticks = 30 * 60 * ticks_per_second
+const refill_tick = 5 * ticks_per_second
+
+// The valve may switch from 12 to 28 seconds after the injection. Any later, and the heavies would
+// come back among the light components.
+pub type BackflushTick = Int where 12 * ticks_per_second <= it <= 28 * ticks_per_second
+
+pub data Plan {
+  stream: Stream,
+  backflush_tick: BackflushTick,
+  clears_columns: Bool = false,  // Wait a whole run longer, for what the last one left behind.
+}
+
+pub type Sequencer { thermostat: Thermostat = Thermostat() }
+
+pub fn Sequencer.new() -> Sequencer { Sequencer {} }
+
+// Returns the run's peaks, or fails with a Rejection.
+pub fn Sequencer.run(edit self, plan: Plan) -> List<Peak> {
+  Instrument.select(plan.stream)
+  @wait_until_steady(if plan.clears_columns { settle_ticks + run_ticks } else { settle_ticks })
+
+  // Once a sample is in, the valves go through their whole sequence, whatever else goes wrong.
+  var integrator = Integrator(), upset: Condition? = none
+  Instrument.inject()
+  @record(refill_tick, edit integrator, edit upset)
+  Instrument.refill()
+  @record(plan.backflush_tick - refill_tick, edit integrator, edit upset)
+  Instrument.backflush()
+  @record(run_ticks - plan.backflush_tick, edit integrator, edit upset)
+  Instrument.forward()
+
+  if upset is some(condition) { fail Rejection.disturbed(condition) }
+  integrator.finish() catch flaw { fail Rejection.bad_signal(flaw) }
+}
+
+inline fn unsteady_condition(readings: Readings) -> Condition? {
+  if (Int(readings.millidegrees) - oven_millidegrees).abs() > millidegree_tolerance {
+    :temperature
+  } else if (Int(readings.pascals) - carrier_pascals).abs() > pascal_tolerance {
+    :pressure
+  } else {
+    none
+  }
+}
+
+inline fn Sequencer.tick(edit self) -> Readings {
+  readings = Instrument.read()
+  Instrument.heat(@thermostat.step(readings.millidegrees))
+  readings
+}
+
+// Returns after so many steady readings in a row. It gives up at the first unsteady one that comes
+// after the longest wait.
+fn Sequencer.wait_until_steady(edit self, needed: Int) {
+  var steady = 0, waited = 0
+  while steady < needed {
+    waited += 1
+    if unsteady_condition(@tick()) is some(condition) {
+      if waited >= max_wait_ticks { fail Rejection.never_steady(condition) }
+      steady = 0
+    } else {
+      steady += 1
+    }
+  }
+}
+
+// Integrates the next readings, and notes the first condition that isn't steady.
+fn Sequencer.record(edit self, ticks: Int, edit integrator: Integrator, edit upset: Condition?) {
+  for _ in 0..ticks {
+    readings = @tick()
+    integrator.push(readings.detector)
+    if upset is none { upset = unsteady_condition(readings) }
+  }
+}

@@ -1,0 +1,108 @@
+import ./instrument { Power }
+import ./simulator { Simulator }
+
+const steady_readings = Readings { millidegrees: 80_000, pascals: 400_000, detector: 100_000 }
+
+// An instrument that's steady except on some ticks, and that logs its valves. The first tick is 1.
+type Bench {
+  odd_from: Int = 0,
+  odd_to: Int = 0,
+  odd: Readings = steady_readings,
+  ticks: Int = 0,
+  heatings: Int = 0,
+  log: List<Text> = [],
+}
+
+Bench is Instrument {
+  fn read(edit self) -> Readings {
+    @ticks += 1
+    if @odd_from <= @ticks <= @odd_to { @odd } else { steady_readings }
+  }
+
+  fn heat(edit self, _power: Power) { @heatings += 1 }
+  fn select(edit self, stream: Stream) { @log.push("{@ticks} {stream.name}") }
+  fn inject(edit self) { @log.push("{@ticks} inject") }
+  fn refill(edit self) { @log.push("{@ticks} refill") }
+  fn backflush(edit self) { @log.push("{@ticks} backflush") }
+  fn forward(edit self) { @log.push("{@ticks} forward") }
+}
+
+fn Bench.run(edit self, clears_columns: Bool = false) -> List<Peak> {
+  var sequencer = Sequencer()
+  with Instrument = edit self {
+    sequencer.run(Plan { stream: :sample, backflush_tick: 1000, clears_columns })
+  }
+}
+
+const usual_log: List<Text> = [
+  "0 sample", "1500 inject", "1750 refill", "2500 backflush", "16500 forward",
+]
+
+// Returns readings that are just outside the limits.
+fn unsteady(condition: Condition, sign: i32) -> Readings {
+  match condition {
+    :temperature => Readings { ..steady_readings, millidegrees: 80_000 + sign * 101 }
+    :pressure => Readings { ..steady_readings, pascals: 400_000 + sign * 2001 }
+  }
+}
+
+test "readings at the limits are steady, and the valves switch on their ticks" {
+  odd = Readings {
+    millidegrees: each(79_900, 80_100),
+    pascals: each(398_000, 402_000),
+    detector: 9,
+  }
+
+  var bench = Bench { odd_from: 1, odd_to: 20_000, odd }
+  expect bench.run().is_empty()
+  expect bench.log == usual_log and bench.heatings == bench.ticks
+}
+
+test "one unsteady reading starts the wait again" {
+  var bench = Bench {
+    odd_from: 1500,
+    odd_to: 1500,
+    odd: unsteady(each(Condition.all), each(-1, 1)),
+  }
+
+  expect bench.run().is_empty()
+  expect bench.log[1] == "3000 inject"
+}
+
+test "clearing the columns takes a whole run longer" {
+  var bench = Bench {}
+  expect bench.run(clears_columns: true).is_empty()
+  expect bench.log[1] == "16500 inject"
+}
+
+test "after half an hour that isn't steady, nothing has been injected" {
+  condition = each(Condition.all)
+  var bench = Bench { odd_from: 1, odd_to: 1_000_000, odd: unsteady(condition, -1) }
+  expect bench.run() fails :never_steady(reason) and reason == condition
+  expect bench.log == ["0 sample"] and bench.ticks == 90_000
+}
+
+test "one unsteady reading rejects a run, but the valves still finish" {
+  (tick, condition) = (each(1501, 2000, 16_500), each(Condition.all))
+  var bench = Bench { odd_from: tick, odd_to: tick, odd: unsteady(condition, 1) }
+  expect bench.run() fails :disturbed(reason) and reason == condition
+  expect bench.log == usual_log
+}
+
+test "a flaw in the signal rejects a run" {
+  var bench = Bench {
+    odd_from: 9000,
+    odd_to: 9000,
+    odd: Readings { ..steady_readings, detector: 0 },
+  }
+
+  expect bench.run() fails :bad_signal(:off_scale)
+}
+
+test "from a cold start, the simulated reference gas gives its ten peaks" {
+  var sequencer = Sequencer(), machine = Simulator(seed: 1)
+  with Instrument = edit machine {
+    peaks = sequencer.run(Plan { stream: :reference, backflush_tick: 960 })
+    expect peaks.map(peak => (peak.tick + 25) / 50) == [24, 45, 50, 62, 75, 101, 131, 149, 191, 211]
+  }
+}
