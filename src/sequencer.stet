@@ -29,8 +29,38 @@ pub type Sequencer { thermostat: Thermostat = Thermostat() }
 
 pub fn Sequencer.new() -> Sequencer { Sequencer {} }
 
+// Within 0.1 degrees of 80, and 2 kPa of 400.
+spec fn is_steady(answer: Readings?) -> Bool {
+  readings = answer else return false
+  79_900 <= readings.millidegrees <= 80_100 and 398_000 <= readings.pascals <= 402_000
+}
+
 // Returns the run's peaks, or fails with a Rejection.
 pub fn Sequencer.run(edit self, plan: Plan) -> List<Peak> {
+  // No sample is injected unless every reading of the last 30 seconds was steady.
+  claim before Instrument.inject() {
+    reads = Instrument.read.calls
+    reads.size >= 1500 and every at in reads.size - 1500..reads.size { is_steady(reads[at].result) }
+  }
+
+  // The sample is never left to go down the slow column, even if the run is rejected.
+  claim Instrument.inject.calls.size <= 1
+  claim Instrument.backflush.calls.size == Instrument.inject.calls.size
+
+  // The backflush comes on its planned tick, counted from the injection.
+  claim after Instrument.inject() returned _ { Instrument.read.calls.size == 15_000 }
+  claim after Instrument.backflush() returned _ {
+    Instrument.read.calls.size == 15_000 - plan.backflush_tick
+  }
+
+  // A run that isn't rejected was injected, and was steady from then to its end.
+  claim if succeeds {
+    reads = Instrument.read.calls
+    Instrument.inject called
+      and reads.size >= 15_000
+      and every at in reads.size - 15_000..reads.size { is_steady(reads[at].result) }
+  }
+
   Instrument.select(plan.stream)
   @wait_until_steady(if plan.clears_columns { settle_ticks + run_ticks } else { settle_ticks })
 
@@ -67,8 +97,17 @@ inline fn Sequencer.tick(edit self) -> Readings {
 // Returns after so many steady readings in a row. It gives up at the first unsteady one that comes
 // after the longest wait.
 fn Sequencer.wait_until_steady(edit self, needed: Int) {
+  claim if succeeds {
+    reads = Instrument.read.calls
+    reads.size >= needed
+      and every at in reads.size - needed..reads.size { is_steady(reads[at].result) }
+  }
+
   var steady = 0, waited = 0
   while steady < needed {
+    invariant 0 <= steady <= waited and waited == Instrument.read.calls.size
+    invariant every at in waited - steady..waited { is_steady(Instrument.read.calls[at].result) }
+
     waited += 1
     if unsteady_condition(@tick()) is some(condition) {
       if waited >= max_wait_ticks { fail Rejection.never_steady(condition) }
@@ -81,7 +120,17 @@ fn Sequencer.wait_until_steady(edit self, needed: Int) {
 
 // Integrates the next readings, and notes the first condition that isn't steady.
 fn Sequencer.record(edit self, ticks: Int, edit integrator: Integrator, edit upset: Condition?) {
-  for _ in 0..ticks {
+  require ticks >= 0
+
+  claim Instrument.read.calls.size == ticks
+  claim (upset is none)
+    == (old upset is none and every at in 0..ticks { is_steady(Instrument.read.calls[at].result) })
+
+  for tick in 0..ticks {
+    invariant Instrument.read.calls.size == tick
+    invariant (upset is none)
+      == (old upset is none and every at in 0..tick { is_steady(Instrument.read.calls[at].result) })
+
     readings = @tick()
     integrator.push(readings.detector)
     if upset is none { upset = unsteady_condition(readings) }
