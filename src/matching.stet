@@ -1,0 +1,67 @@
+// Names peaks by their order and their relative timing.
+import ./gas { Component, PerComponent }
+import ./integrator { Peak }
+
+// A peak may be a fortieth early or late. Neighboring components are at least a tenth apart.
+const window_divisor = 40
+
+// A peak, with the one component that it's assigned to, if any.
+pub data NamedPeak { peak: Peak, component: Component? }
+
+// `pattern` has the tick at which each light component once arrived, and only its ratios matter.
+// Methane is natural gas's largest peak, so that sets the scale. Each later component is expected
+// by the last one that was found, since heavier components drift more than lighter ones.
+pub fn name_peaks(peaks: [Peak], pattern: PerComponent, backflush_tick: Int) -> List<NamedPeak> {
+  // No peak is lost, changed or counted twice.
+  claim result.size == peaks.size and every at in 0..peaks.size { result[at].peak == peaks[at] }
+
+  // A later peak has a later component, so no component has two peaks either.
+  claim is_in_order(result)
+
+  var named = peaks.map(peak => NamedPeak { peak, component: none })
+  largest = peaks.max_by(peak => peak.area) else return named
+  var seen = Int(largest.tick), expected = pattern[Int(Component.methane)], next = 0
+  for position, component in Component.all {
+    invariant named.size == peaks.size and every at in 0..peaks.size { named[at].peak == peaks[at] }
+    invariant is_in_order(named)
+    invariant every at in 0..named.size {
+      if named[at].component is some(earlier) { at < next and Int(earlier) < position }
+    }
+
+    due = if component is :heavies {
+      heavies_tick(backflush_tick)
+    } else {
+      pattern[position] * seen / expected
+    }
+
+    at = next + (find_nearest(peaks[next..], due) else continue)
+    named[at].component = component
+    next = at + 1
+    if position >= Int(Component.methane) { (seen, expected) = (peaks[at].tick, pattern[position]) }
+  }
+
+  named
+}
+
+pub spec fn is_in_order(named: [NamedPeak]) -> Bool {
+  every later in 0..named.size {
+    every earlier in 0..later {
+      if named[earlier].component is some(first) and named[later].component is some(second) {
+        Int(first) < Int(second)
+      }
+    }
+  }
+}
+
+// The heavies don't drift. They come back in a quarter of the time that the valve let them go in.
+fn heavies_tick(backflush_tick: Int) -> Int { backflush_tick * 5 / 4 }
+
+// Returns the position of the nearest peak that's in the window. A tie goes to the earlier one.
+fn find_nearest(peaks: [Peak], due: Int) -> Int? {
+  at = try peaks.find_min_by(peak => (peak.tick - due).abs())
+  if (peaks[at].tick - due).abs() * window_divisor <= due { at } else { none }
+}
+
+pub fn peak_of(named: [NamedPeak], component: Component) -> Peak? {
+  named.first_where(each => each.component == component)?.peak
+}
