@@ -1,6 +1,14 @@
 // The reasons for which a cycle publishes nothing.
+import ./gas { Component }
 import ./integrator { Flaw }
 
 pub type Condition = temperature | pressure
 
-pub type Rejection = never_steady(Condition) | disturbed(Condition) | bad_signal(Flaw)
+pub type Rejection =
+  | never_steady(Condition)
+  | disturbed(Condition)
+  | bad_signal(Flaw)
+  | missing(Component)
+  | unidentified(parts: Int)  // per million of the whole area
+  | wrong_total(parts: Int)   // where a full loop has a million
+  | off_certificate(Component)

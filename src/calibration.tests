@@ -1,0 +1,58 @@
+import ./integrator { Peak }
+
+// Returns the peaks that these amounts would give on an instrument fresh from the factory.
+fn peaks_for(amounts: PerComponent) -> List<NamedPeak> {
+  Component.all.filter(component => amounts[Int(component)] > 0).map(component => {
+    at = Int(component)
+    peak = Peak { tick: factory.ticks[at], area: amounts[at] * factory_areas_per_part[at] }
+    NamedPeak { peak, component }
+  })
+}
+
+fn methane(parts: Int) -> List<NamedPeak> { peaks_for([0, 0, parts, 0, 0, 0, 0, 0, 0, 0]) }
+
+fn stranger(area: Int) -> NamedPeak {
+  NamedPeak { peak: Peak { tick: 4300, area }, component: none }
+}
+
+fn certified_but(component: Component, percent: Int) -> List<NamedPeak> {
+  var amounts = certificate.shares
+  amounts[Int(component)] = amounts[Int(component)] * percent / 100
+  peaks_for(amounts)
+}
+
+test "areas are weighed by each component's response" {
+  shares = [500, 0, 900_000, 20_000, 79_000, 0, 300, 0, 0, 200]
+  expect factory.measure_sample(peaks_for(shares)).shares == shares
+}
+
+test "half a percent of the area may be unidentified, and no more" {
+  peaks = methane(995_000)
+  expect factory.measure_sample(peaks + [stranger(5000 * 468)]).share(:methane) == million
+  expect factory.measure_sample(peaks + [stranger(5000 * 468), stranger(1)]) fails :unidentified(
+    5001
+  )
+}
+
+test "a sample has to fill the loop to within 3%" {
+  expect factory.measure_sample(methane(each(970_000, 1_030_000))).share(:methane) == million
+  expect factory.measure_sample(methane(969_999)) fails :wrong_total(969_999)
+  expect factory.measure_sample(methane(1_030_001)) fails :wrong_total(1_030_001)
+  expect factory.measure_sample([]) fails :wrong_total(0)
+}
+
+test "a calibration takes out the detector's error" {
+  peaks = certified_but(:ethane, 104)
+  (measured, calibration) = measure_reference(peaks)
+  expect measured.share(:ethane) == 51_896
+  expect calibration.measure_sample(peaks) == certificate and calibration.ticks == factory.ticks
+}
+
+test "a reference run has to match its certificate" {
+  expect measure_reference(certified_but(:pentane, each(94, 106))) fails :off_certificate(:pentane)
+  expect measure_reference(certified_but(:heavies, 0)) fails :missing(:heavies)
+  expect measure_reference(certified_but(:methane, 70)) fails :wrong_total(731_200)
+  expect measure_reference(
+    peaks_for(certificate.shares) + [stranger(5_000_000)]
+  ) fails :unidentified(_)
+}
