@@ -12,3 +12,4 @@ pub type Rejection =
   | unidentified(parts: Int)  // per million of the whole area
   | wrong_total(parts: Int)   // where a full loop has a million
   | off_certificate(Component)
+  | valve_out_of_range(tick: Int)

@@ -1,0 +1,40 @@
+// Works out when the backflush valve should switch: after pentane has left the short column, and
+// before hexane has. Neither can be seen there, but both drift with the peaks that can.
+import ./calibration { factory }
+import ./gas { Component }
+import ./matching { NamedPeak, peak_of }
+import ./rejection { Rejection }
+import ./sequencer { BackflushTick }
+
+// This is 19.2 seconds, where the gap is widest on columns that have the factory's pattern.
+pub const factory_backflush_tick = 960
+
+// These pass the valve however early it is, so a run without them isn't of reference gas.
+const landmarks = [Component.nitrogen, :methane, :carbon_dioxide, :ethane, :propane]
+
+// Returns the valve's right time for a reference run's peaks, or fails with a Rejection. It goes by
+// the last light component that was found, since an early valve keeps the pentanes from arriving.
+pub fn right_backflush_tick(named: [NamedPeak]) -> BackflushTick {
+  for component in landmarks {
+    if peak_of(named, component) is none { fail Rejection.missing(component) }
+  }
+
+  var tick = 0
+  for each in named {
+    if each.component is some(component) {
+      tick = factory_backflush_tick * each.peak.tick / factory.ticks[Int(component)]
+    }
+  }
+
+  BackflushTick.of(tick) else fail Rejection.valve_out_of_range(tick)
+}
+
+// How well a time still fits the one that it should be.
+pub type Fit = good | fair | bad
+
+// The gap between pentane and hexane is five deviations from each. An error of 4% uses up about one
+// of those, so that under a thousandth of either goes the wrong way.
+pub fn fit(actual: Int, wanted: Int) -> Fit {
+  error = (actual - wanted).abs() * 100
+  if error <= 2 * wanted { :good } else if error <= 4 * wanted { :fair } else { :bad }
+}

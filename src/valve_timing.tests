@@ -1,0 +1,38 @@
+import ./integrator { Peak }
+
+// Returns the factory's peaks up to a last component, with the light ones' times scaled.
+fn peaks_until(last: Component, percent: Int) -> List<NamedPeak> {
+  Component.all.filter(component => Int(component) <= Int(last)).map(component => {
+    tick = factory.ticks[Int(component)] * (if component is :heavies { 100 } else { percent }) / 100
+    NamedPeak { peak: Peak { tick, area: 1000 }, component }
+  })
+}
+
+test "the valve's time follows the peaks, even if the pentanes never came" {
+  last = each(Component.pentane, Component.butane, Component.propane)
+  expect right_backflush_tick(peaks_until(last, 100)) == 960
+  expect right_backflush_tick(peaks_until(last, 75)) == 720
+  expect right_backflush_tick(peaks_until(last, 130)) == 1248
+}
+
+test "the last named peak decides, and a stranger after it doesn't" {
+  peaks = peaks_until(:isopentane, 100) + [
+    NamedPeak { peak: Peak { tick: 10_710, area: 1000 }, component: :pentane },
+    NamedPeak { peak: Peak { tick: 14_000, area: 1000 }, component: none },
+  ]
+
+  expect right_backflush_tick(peaks) == 979
+}
+
+test "the valve isn't timed by a run that lacks the pattern" {
+  expect right_backflush_tick([]) fails :missing(:nitrogen)
+  expect right_backflush_tick(peaks_until(:ethane, 100)) fails :missing(:propane)
+}
+
+test "a time that the valve can't reach is refused" {
+  expect right_backflush_tick(peaks_until(:propane, 60)) fails :valve_out_of_range(576)
+  expect right_backflush_tick(peaks_until(:propane, 150)) fails :valve_out_of_range(1440)
+}
+
+expect [959, 960, 979, 980, 1020, 1021, 1040, 1041].map(tick => fit(tick, 1000))
+  == [:bad, :fair, :fair, :good, :good, :fair, :fair, :bad]
