@@ -13,3 +13,5 @@ pub type Rejection =
   | wrong_total(parts: Int)   // where a full loop has a million
   | off_certificate(Component)
   | valve_out_of_range(tick: Int)
+  | valve_mistimed(new_tick: Int)
+  | drifted

@@ -1,0 +1,112 @@
+import ./gas { PerComponent, certificate }
+import ./instrument { Instrument }
+import ./simulator { Simulator }
+
+const field_gas = Composition.of([700, 15_000, 920_000, 8000, 40_000, 11_000, 2000, 2200, 600, 500])
+
+// The analyzer on a simulated instrument.
+type Rig { analyzer: Analyzer, machine: Simulator, sample: Composition }
+
+fn Rig.new(
+  sample: Composition = field_gas,
+  backflush_tick: BackflushTick = 960,
+  seed: Int = 1,
+) -> Rig {
+  Rig { analyzer: Analyzer(backflush_tick, 3), machine: Simulator(seed, sample), sample }
+}
+
+// Runs a cycle, and holds whatever it publishes against the simulator's truth.
+fn Rig.cycle(edit self, drift: F64 = 0.0) -> Cycle {
+  @machine.set_drift(drift)
+  cycle = with Instrument = edit @machine { @analyzer.run_cycle() }
+  if cycle.outcome is :published(measured) {
+    expect @machine.columns.heavies_leaked < 0.001 and @machine.columns.pentane_lost < 0.001
+    if cycle.stream is :sample { expect_close(measured, @sample) }
+  }
+
+  cycle
+}
+
+// Each share has to be right to within 1% and 15 parts per million.
+fn expect_close(measured: Composition, actual: Composition) {
+  for at, share in actual.shares {
+    expect (measured.shares[at] - share).abs() <= share / 100 + 15
+  }
+}
+
+// Returns a letter for each cycle: R for reference gas and S for a sample, small if it's rejected.
+fn Rig.letters(edit self, drifts: [F64]) -> Text {
+  var letters = ""
+  for drift in drifts {
+    cycle = @cycle(drift)
+    letter = if cycle.stream is :reference { "R" } else { "S" }
+    letters.add(if cycle.outcome is :rejected(_) { letter.lower_ascii() } else { letter })
+  }
+
+  letters
+}
+
+test "reference gas comes first, and then on schedule" {
+  var rig = Rig()
+  expect rig.letters([0.0; 9]) == "RSSSRSSSR"
+}
+
+test "slow drift is followed, and no cycle is lost" {
+  var rig = Rig()
+  (step, last_tick) = each((0.005, 1255), (-0.005, 677))
+  expect rig.letters(List.filled_by(61, at => step * F64(at))) == "RSSS".repeat(15) + "R"
+  expect (rig.analyzer.backflush_tick - last_tick).abs() <= 2
+}
+
+test "faster drift brings the reference gas forward" {
+  var rig = Rig()
+  expect rig.letters([0.0, 0.035, 0.035, 0.035]) == "RSRS"
+}
+
+test "after a jump, nothing is published until the valve has been moved and checked" {
+  var rig = Rig()
+  drift = each(-0.3, -0.2, -0.1, 0.1, 0.2, 0.3)
+  expect rig.letters([0.0]) == "R"
+  expect rig.cycle(drift).outcome == :rejected(:drifted)
+  expect rig.cycle(drift).outcome is :rejected(:valve_mistimed(_))
+  expect rig.letters([drift, drift]) == "RS"
+}
+
+test "a valve that starts at either end of its range is put right by one run" {
+  // The early valve is timed by butane, since the pentanes don't pass it.
+  (start, corrected) = each((600, 967), (1400, 966))
+  var rig = Rig(backflush_tick: start)
+  expect rig.cycle().outcome == :rejected(:valve_mistimed(corrected))
+  expect rig.letters([0.0, 0.0]) == "RS"
+}
+
+test "pure methane has nothing else" {
+  methane = Composition.of([0, 0, 1, 0, 0, 0, 0, 0, 0, 0])
+  var rig = Rig(sample: methane)
+  expect rig.letters([0.0]) == "R" and rig.cycle().outcome == :published(methane)
+}
+
+test "a gas that's mostly something else isn't taken for methane" {
+  var amounts = certificate.shares
+  amounts.swap(2, each(1, 3, 4))
+  var rig = Rig(sample: Composition.of(amounts))
+  expect rig.letters([0.0, 0.0]) == "Rs"
+}
+
+type Percent = Int where -30 <= it <= 30
+
+test "any natural gas is measured, on columns of any age" (
+  minor: [u8; 10],
+  drift_percent: Percent,
+  seed: u8,
+) {
+  set_time_limit(120s)
+  scale: PerComponent = [40, 400, 0, 300, 500, 300, 100, 100, 40, 40]
+  var amounts = [0; 10]
+  for at in 0..10 { amounts[at] = scale[at] * minor[at] }
+  amounts[2] = 1_000_000 - amounts.sum()
+
+  drift = F64(drift_percent) / 100.0
+  var rig = Rig(Composition.of(amounts), 966 * (100 + drift_percent) / 100, seed)
+  expect rig.letters([drift, drift]) == "RS"
+}
