@@ -3,7 +3,7 @@ import ./calibration { Calibration, factory, measure_reference }
 import ./gas { Component, Composition }
 import ./instrument { Stream }
 import ./matching { name_peaks, peak_of }
-import ./integrator { Peak }
+import ./integrator { Chromatogram }
 import ./rejection { Rejection }
 import ./sequencer { BackflushTick, Plan, Sequencer }
 import ./valve_timing { fit, right_backflush_tick }
@@ -40,18 +40,21 @@ pub fn Analyzer.run_cycle(edit self) -> Cycle {
 }
 
 fn Analyzer.analyze(edit self, plan: Plan) -> Composition {
-  peaks = @sequencer.run(plan)
+  found = @sequencer.run(plan)
   match plan.stream {
-    :reference => @analyze_reference(peaks)
-    :sample => @analyze_sample(peaks)
+    :reference => @analyze_reference(found)
+    :sample => @analyze_sample(found)
   }
 }
 
-fn Analyzer.analyze_reference(edit self, peaks: [Peak]) -> Composition {
+fn Analyzer.analyze_reference(edit self, found: Chromatogram) -> Composition {
   // The factory's pattern is used each time, so that one bad calibration can't lead to another.
-  named = name_peaks(peaks, factory.ticks, @backflush_tick)
+  named = name_peaks(found.peaks, factory.ticks, @backflush_tick)
   used_tick = replace(edit @backflush_tick, right_backflush_tick(named))
   if fit(used_tick, @backflush_tick) is :bad { fail Rejection.valve_mistimed(@backflush_tick) }
+
+  // This has to come after the valve is moved, since a late valve's hexane may be what was cut off.
+  if found.is_cut_off { fail Rejection.cut_off }
 
   (measured, calibration) = measure_reference(named)
   @calibration = calibration
@@ -59,8 +62,9 @@ fn Analyzer.analyze_reference(edit self, peaks: [Peak]) -> Composition {
   measured
 }
 
-fn Analyzer.analyze_sample(edit self, peaks: [Peak]) -> Composition {
-  named = name_peaks(peaks, @calibration.ticks, @backflush_tick)
+fn Analyzer.analyze_sample(edit self, found: Chromatogram) -> Composition {
+  if found.is_cut_off { fail Rejection.cut_off }
+  named = name_peaks(found.peaks, @calibration.ticks, @backflush_tick)
 
   // A sample may have no pentane, so its methane has to show whether the valve's time still holds.
   methane = peak_of(named, :methane) else fail Rejection.missing(:methane)

@@ -110,3 +110,14 @@ test "any natural gas is measured, on columns of any age" (
   var rig = Rig(Composition.of(amounts), 966 * (100 + drift_percent) / 100, seed)
   expect rig.letters([drift, drift]) == "RS"
 }
+
+test "hexane that's still arriving as a run ends doesn't keep the valve from being moved" {
+  var rig = Rig(backflush_tick: 1400)
+  expect rig.cycle(-0.065).outcome == :rejected(:valve_mistimed(904))
+  expect rig.letters([-0.065, -0.065]) == "RS"
+}
+
+test "columns so slow that pentane doesn't finish are rejected" {
+  var rig = Rig(backflush_tick: 1350)
+  expect rig.cycle(0.4).outcome == :rejected(:cut_off)
+}

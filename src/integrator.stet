@@ -29,8 +29,11 @@ pub const max_peaks = 32
 pub type Area = Int where 1 <= it <= run_ticks * full_scale
 pub data Peak { tick: Tick, area: Area }
 
+// A run's peaks, in order of time. If it ended during a cluster, it's cut off, and lacks that one.
+pub data Chromatogram { peaks: List<Peak>, is_cut_off: Bool }
+
 // Why a signal's peaks can't be trusted.
-pub type Flaw = off_scale | too_many_peaks | unfinished_peak
+pub type Flaw = off_scale | too_many_peaks
 
 type Phase = baseline | rising | falling
 type Point { at: Int = 0, level: Int = 0, total: Int = 0 }
@@ -68,15 +71,14 @@ pub inline fn Integrator.push(edit self, reading: Counts) {
   if @ticks_in_bunch == bunch_ticks { @end_bunch() }
 }
 
-// Returns the peaks in order of time, or fails with a Flaw.
-pub fn Integrator.finish(self) -> List<Peak> {
+// Fails with the signal's Flaw, if it had one.
+pub fn Integrator.finish(self) -> Chromatogram {
   if @flaw is some(flaw) { fail flaw }
-  if @phase is not :baseline { fail Flaw.unfinished_peak }
 
   // A step or a dip in the baseline can leave a span that has no area above it.
-  @spans[..@span_count]
-    .filter(span => span.area > 0)
-    .map(span => Peak { tick: span.apex * bunch_ticks, area: span.area })
+  spans = @spans[..@first_in_cluster].filter(span => span.area > 0)
+  peaks = spans.map(span => Peak { tick: span.apex * bunch_ticks, area: span.area })
+  Chromatogram { peaks, is_cut_off: @phase is not :baseline }
 }
 
 inline fn Integrator.total_at(self, at: Int) -> Int { @totals[at & (history_size - 1)] }

@@ -18,15 +18,15 @@ fn draw(bumps: [Bump], climb_per_tick: F64 = 0.0, noise: F64 = 0.0, seed: Int = 
   levels.map(level => (level + noise * rng.normal()).to_int_clamped(0, full_scale))
 }
 
-fn integrate(signal: [Counts]) -> List<Peak> {
+fn integrate(signal: [Counts]) -> Chromatogram {
   var integrator = Integrator()
   for reading in signal { integrator.push(reading) }
   integrator.finish()
 }
 
 fn expect_peaks(signal: [Counts], bumps: [Bump], per_thousand: Int, noise_area: Int = 0) {
-  peaks = integrate(signal)
-  expect peaks.size == bumps.size
+  Chromatogram { peaks, is_cut_off } = integrate(signal)
+  expect peaks.size == bumps.size and not is_cut_off
   for at, bump in bumps {
     expect (peaks[at].tick - bump.tick).abs() <= bunch_ticks
     expect (peaks[at].area - bump.area).abs() <= bump.area * per_thousand / 1000 + noise_area
@@ -34,7 +34,7 @@ fn expect_peaks(signal: [Counts], bumps: [Bump], per_thousand: Int, noise_area: 
 }
 
 test "noise on a sloping baseline isn't a peak" {
-  expect integrate(draw([], climb_per_tick: each(-0.02, 0.0, 0.02), noise: 10.0)).is_empty()
+  expect_peaks(draw([], climb_per_tick: each(-0.02, 0.0, 0.02), noise: 10.0), [], 0)
 }
 
 test "large and small peaks are measured above a sloping, noisy baseline" {
@@ -75,10 +75,10 @@ test "a reading at either end of the scale is a flaw" {
   expect integrate(signal) fails :off_scale
 }
 
-test "a peak that the run's end cuts off is a flaw" {
-  expect integrate(draw([
-    Bump { tick: run_ticks - 100, width: 100, area: 1_000_000 },
-  ])) fails :unfinished_peak
+test "a peak that the run's end cuts off is noted, and the earlier ones are kept" {
+  bumps = [5000, run_ticks - 100].map(tick => Bump { tick, width: 100, area: 1_000_000 })
+  found = integrate(draw(bumps))
+  expect found.is_cut_off and found.peaks.map(peak => peak.tick) == [5000]
 }
 
 test "32 peaks fit, and 33 are a flaw" {
@@ -89,7 +89,7 @@ test "32 peaks fit, and 33 are a flaw" {
 
 test "a peak that nearly fills the run and the scale is measured exactly" {
   signal = List<Counts>.filled_by(run_ticks, tick => 1 + 2390 * max(7000 - (tick - 7500).abs(), 0))
-  expect integrate(signal) == [Peak { tick: 7500, area: 2390 * 7000 * 7000 }]
+  expect integrate(signal).peaks == [Peak { tick: 7500, area: 2390 * 7000 * 7000 }]
 }
 
 fn positions(from: Int, to: Int) -> List<Int> { List.filled_by(max(to - from, 0), at => from + at) }
@@ -153,19 +153,19 @@ fn plain_cluster(
   peaks
 }
 
-// Returns none if the signal ends during a cluster.
-fn plain_peaks(signal: [Counts]) -> List<Peak>? {
+fn plain_integrate(signal: [Counts]) -> Chromatogram {
   directions = plain_directions(signal)
   var peaks = List<Peak>(), done = 0
   while directions[done..].find(1) is some(offset) {
     rise = done + offset
-    end = try positions(rise + 30, directions.size)
-      .first_where(at => directions[at - 29..=at].all(direction => direction == 0))
+    end = positions(rise + 30, directions.size)
+        .first_where(at => directions[at - 29..=at].all(direction => direction == 0))
+      else return Chromatogram { peaks, is_cut_off: true }
     peaks.append(plain_cluster(signal, directions, max(rise - 10, done), rise, end))
     done = end
   }
 
-  peaks
+  Chromatogram { peaks, is_cut_off: false }
 }
 
 type Magnitude = Int where 0 <= it <= 5
@@ -178,17 +178,13 @@ test "it agrees with the plain version" (shapes: [(u16, u8, Magnitude, Bool); 8]
   })
 
   signal = draw(bumps, climb_per_tick: 0.01, noise: 10.0, seed: seed)
-  if plain_peaks(signal) is some(peaks) {
-    expect integrate(signal) == peaks
-  } else {
-    expect integrate(signal) fails :unfinished_peak
-  }
+  expect integrate(signal) == plain_integrate(signal)
 }
 
 test "any staircase gives peaks in order, or a flaw" (steps: List<(Counts, u8)>) {
   var signal = List<Counts>()
   for (level, length) in steps { signal.grow_by(Int(length) * 7, level) }
   signal.grow_to(run_ticks, 1)
-  peaks = integrate(signal[..run_ticks]) catch _ { return }
-  expect peaks.map(peak => peak.tick).is_sorted()
+  found = integrate(signal[..run_ticks]) catch _ { return }
+  expect found.peaks.map(peak => peak.tick).is_sorted()
 }

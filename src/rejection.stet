@@ -8,6 +8,7 @@ pub type Rejection =
   | never_steady(Condition)
   | disturbed(Condition)
   | bad_signal(Flaw)
+  | cut_off
   | missing(Component)
   | unidentified(parts: Int)  // per million of the whole area
   | wrong_total(parts: Int)   // where a full loop has a million

@@ -2,7 +2,7 @@
 import ./instrument {
   Instrument, Readings, Stream, carrier_pascals, oven_millidegrees, run_ticks, ticks_per_second,
 }
-import ./integrator { Integrator, Peak }
+import ./integrator { Chromatogram, Integrator }
 import ./oven { Thermostat }
 import ./rejection { Condition, Rejection }
 
@@ -36,7 +36,7 @@ spec fn is_steady(answer: Readings?) -> Bool {
 }
 
 // Returns the run's peaks, or fails with a Rejection.
-pub fn Sequencer.run(edit self, plan: Plan) -> List<Peak> {
+pub fn Sequencer.run(edit self, plan: Plan) -> Chromatogram {
   // No sample is injected unless every reading of the last 30 seconds was steady.
   claim before Instrument.inject() {
     reads = Instrument.read.calls

@@ -27,7 +27,7 @@ Bench is Instrument {
   fn forward(edit self) { @log.push("{@ticks} forward") }
 }
 
-fn Bench.run(edit self, clears_columns: Bool = false) -> List<Peak> {
+fn Bench.run(edit self, clears_columns: Bool = false) -> Chromatogram {
   var sequencer = Sequencer()
   with Instrument = edit self {
     sequencer.run(Plan { stream: :sample, backflush_tick: 1000, clears_columns })
@@ -54,7 +54,7 @@ test "readings at the limits are steady, and the valves switch on their ticks" {
   }
 
   var bench = Bench { odd_from: 1, odd_to: 20_000, odd }
-  expect bench.run().is_empty()
+  expect bench.run().peaks.is_empty()
   expect bench.log == usual_log and bench.heatings == bench.ticks
 }
 
@@ -65,13 +65,13 @@ test "one unsteady reading starts the wait again" {
     odd: unsteady(each(Condition.all), each(-1, 1)),
   }
 
-  expect bench.run().is_empty()
+  expect bench.run().peaks.is_empty()
   expect bench.log[1] == "3000 inject"
 }
 
 test "clearing the columns takes a whole run longer" {
   var bench = Bench {}
-  expect bench.run(clears_columns: true).is_empty()
+  expect bench.run(clears_columns: true).peaks.is_empty()
   expect bench.log[1] == "16500 inject"
 }
 
@@ -102,7 +102,7 @@ test "a flaw in the signal rejects a run" {
 test "from a cold start, the simulated reference gas gives its ten peaks" {
   var sequencer = Sequencer(), machine = Simulator(seed: 1)
   with Instrument = edit machine {
-    peaks = sequencer.run(Plan { stream: :reference, backflush_tick: 960 })
+    peaks = sequencer.run(Plan { stream: :reference, backflush_tick: 960 }).peaks
     expect peaks.map(peak => (peak.tick + 25) / 50) == [24, 45, 50, 62, 75, 101, 131, 149, 191, 211]
   }
 }
