@@ -7,7 +7,7 @@ import ./rejection { Rejection }
 import ./sequencer { BackflushTick }
 
 // This is 19.2 seconds, where the gap is widest on columns that have the factory's pattern.
-pub const factory_backflush_tick = 960
+const factory_backflush_tick = 960
 
 // These pass the valve however early it is, so a run without them isn't of reference gas.
 const landmarks = [Component.nitrogen, :methane, :carbon_dioxide, :ethane, :propane]

@@ -1,0 +1,53 @@
+// The table that the command prints, with a row for each cycle.
+import ./analyzer { Cycle }
+import ./gas { Component }
+import ./instrument { ticks_per_second }
+import ./integrator { max_peaks }
+import ./rejection { Rejection }
+
+pub fn header() -> Text {
+  line("cycle", "time", "gas", "valve", cells(Component.all.map(each => "{each.formula}")))
+}
+
+// `ticks` is how long the instrument had been on when the cycle ended.
+pub fn row(number: Int, ticks: Int, cycle: Cycle) -> Text {
+  outcome = match cycle.outcome {
+    :published(composition) => cells(composition.shares.map(share => "{share}"))
+    :rejected(reason) => "  rejected: {explain(reason)}"
+  }
+
+  line("{number}", clock(ticks), cycle.stream.name, seconds(cycle.backflush_tick), outcome)
+}
+
+fn line(number: Str, time: Str, stream: Str, valve: Str, rest: Str) -> Text {
+  "{number.pad_start(5)} {time.pad_start(9)}  {stream.pad_end(9)} {valve.pad_start(6)}{rest}"
+}
+
+fn cells(texts: [Text]) -> Text { texts.map(text => " {text.pad_start(6)}").join("") }
+
+fn clock(ticks: Int) -> Text {
+  whole = ticks / ticks_per_second
+  "{whole / 3600}:{(whole / 60 % 60).zero_pad(2)}:{(whole % 60).zero_pad(2)}"
+}
+
+fn hundredths(count: Int) -> Text { "{count / 100}.{(count % 100).zero_pad(2)}" }
+fn seconds(ticks: Int) -> Text { "{hundredths(ticks * 100 / ticks_per_second)}s" }
+
+fn explain(reason: Rejection) -> Text {
+  match reason {
+    :never_steady(condition) => "the {condition.name} didn't settle, so nothing was injected"
+    :disturbed(condition) => "the {condition.name} wasn't steady during the run"
+    :bad_signal(:off_scale) => "the detector went off its scale"
+    :bad_signal(:too_many_peaks) => "the detector gave more than {max_peaks} peaks"
+    :cut_off => "a peak was still arriving when the run ended"
+    :missing(component) => "no {component.formula} peak was found"
+    // This rounds up, so that a share that's over the limit never reads as the limit.
+    :unidentified(parts) => "{hundredths(parts.ceil_div(100))}% of the area is unidentified"
+    :wrong_total(parts) => "the peaks add up to {hundredths(parts / 100)}% of a full loop"
+    :off_certificate(component) => "{component.formula} doesn't match the certificate"
+    :valve_out_of_range(tick) =>
+      "the valve would have to switch at {seconds(tick)}, out of its range"
+    :valve_mistimed(tick) => "the valve was mistimed, and has been moved to {seconds(tick)}"
+    :drifted => "the peaks have moved too far since the reference run"
+  }
+}
