@@ -1,6 +1,6 @@
 import ./gas { PerComponent, certificate }
 import ./instrument { Instrument }
-import ./simulator { Simulator }
+import ./simulator { Fault, Simulator }
 
 const field_gas = Composition.of([700, 15_000, 920_000, 8000, 40_000, 11_000, 2000, 2200, 600, 500])
 
@@ -120,4 +120,32 @@ test "hexane that's still arriving as a run ends doesn't keep the valve from bei
 test "columns so slow that pentane doesn't finish are rejected" {
   var rig = Rig(backflush_tick: 1350)
   expect rig.cycle(0.4).outcome == :rejected(:cut_off)
+}
+
+type Event = calm | fault(Fault) | two_faults(Fault, Fault) | jump(Percent) | creep(Bool)
+
+// `Rig.cycle` checks that whatever is published is true.
+test "whatever happens, nothing false is published, and the analyzer recovers" (
+  events: [Event; 6],
+  seed: u8,
+) {
+  set_time_limit(120s)
+  var rig = Rig(seed: seed), drift = 0.0
+  for event in events {
+    var faults = List<Fault>()
+    match event {
+      :calm => {}
+      :fault(fault) => faults = [fault]
+      :two_faults(first, second) => faults = [first, second]
+      :jump(percent) => drift = F64(percent) / 100.0
+      :creep(is_slower) => drift = (drift + (if is_slower { 0.03 } else { -0.03 })).clamp(-0.3, 0.3)
+    }
+
+    rig.machine.set_faults(faults)
+    cycle = rig.cycle(drift)
+    if not faults.is_empty() { expect cycle.outcome is :rejected(_) }
+  }
+
+  rig.machine.set_faults([])
+  expect rig.letters([drift; 4]).contains("S")
 }

@@ -83,6 +83,11 @@ pub fn Columns.inject(edit self, gas: Composition, size: F64) {
   @puff = Puff { gas, size, injected_at: @clock }
 }
 
+// Adds about 1% of a compound that arrives between ethane and propane.
+pub fn Columns.contaminate(edit self, size: F64) {
+  @send(@clock, 87.0 * (1.0 + @drift * 0.9), 7_500_000.0 * size)
+}
+
 // What has left the short column goes on through the slow one. The rest comes back as one band.
 pub fn Columns.backflush(edit self) {
   @is_reversed = true

@@ -4,7 +4,7 @@ import ./analyzer { Analyzer, SampleCount }
 import ./gas { Composition }
 import ./instrument { Instrument, ticks_per_second }
 import ./report
-import ./simulator { Simulator }
+import ./simulator { Fault, Simulator }
 
 type Well = lean | pipeline | rich
 
@@ -30,14 +30,21 @@ data Options {
   samples: SampleCount = 4,          // the most samples between reference runs
   backflush: BackflushTime = 19.2s,  // when the valve switches, until it's retimed
   seed: Int = 1,                     // chooses the noise
-}
+  fault: List<(CycleCount, Fault)>,  // spoil a cycle, as in 3=door
+} where fault.all(((cycle, _)) => cycle <= cycles), "--fault names a cycle after the last"
 
-Options is cli.Cli { gas as "--gas", drift as "--drift PERCENT" }
+Options is cli.Cli {
+  gas as "--gas", drift as "--drift PERCENT", fault as "--fault CYCLE=KIND"
+}
 
 // The drift grows evenly, from none in the first cycle.
 fn Options.drift_in(self, cycle: Int) -> F64 {
   if cycle == 1 { return 0.0 }
   F64(@drift) / 100.0 * F64(cycle - 1) / F64(@cycles - 1)
+}
+
+fn Options.faults_in(self, cycle: Int) -> List<Fault> {
+  @fault.filter(each => each.0 == cycle).map(each => each.1)
 }
 
 fn run(options: Options) {
@@ -46,6 +53,7 @@ fn run(options: Options) {
   Console.print(report.header())
   for number in 1..=options.cycles {
     machine.set_drift(options.drift_in(number))
+    machine.set_faults(options.faults_in(number))
     cycle = with Instrument = edit machine { analyzer.run_cycle() }
     Console.print(report.row(number, machine.ticks, cycle))
   }

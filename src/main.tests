@@ -37,6 +37,26 @@ test "the options set the valve, the drift and the schedule" with scenarios {
   })
 }
 
+table Explained | fault: Fault | reason: Str {
+  heater        | :heater      | "the temperature didn't settle, so nothing was injected"
+  carrier       | :carrier     | "the pressure didn't settle, so nothing was injected"
+  door          | :door        | "the temperature wasn't steady during the run"
+  leak          | :leak        | "the pressure wasn't steady during the run"
+  contaminant   | :contaminant | "% of the area is unidentified"
+  blockage      | :blockage    | "% of a full loop"
+  spikes        | :spikes      | "the detector gave more than 32 peaks"
+}
+
+test "a fault in either gas rejects its cycle with the reason, and only that cycle" with scenarios {
+  (case, cycle) = (each(Explained.all), each(1, 2))
+  with_tool(() => {
+    printed = rows("--cycles 4 --drift 0 --fault {cycle}={case.fault.name}")
+    expect printed[cycle - 1].ends_with(case.reason)
+    expect printed[cycle].contains("reference") and printed[cycle + 1].contains("sample")
+    expect printed.count(row => row.contains("rejected")) == 1
+  })
+}
+
 test "a seed repeats its noise" with scenarios {
   with_tool(() => {
     expect rows("--cycles 1 --seed 5") == rows("--cycles 1 --seed 5")
@@ -53,6 +73,9 @@ test "an option out of range is refused before anything runs" with scenarios {
     "--backflush 11.9s",
     "--backflush 29s",
     "--gas air",
+    "--fault 0=door",
+    "--fault 13=door",
+    "--fault 1=flood",
   )
 
   with_tool(() => {
