@@ -1,8 +1,8 @@
 // The controller's cycle: choose a gas, run it, and publish or reject what was measured.
-import ./calibration { Calibration, factory, measure_reference }
+import ./calibration { Calibration, factory, has_excessive_unidentified_area, measure_reference }
 import ./gas { Component, Composition }
 import ./instrument { Stream }
-import ./matching { name_peaks, peak_of }
+import ./matching { is_in_order, name_peaks, peak_of }
 import ./integrator { Chromatogram }
 import ./rejection { Rejection }
 import ./sequencer { BackflushTick, Plan, Sequencer }
@@ -29,6 +29,21 @@ pub fn Analyzer.new(backflush_tick: BackflushTick, samples_per_reference: Sample
 }
 
 pub fn Analyzer.run_cycle(edit self) -> Cycle {
+  // A composition is only published for an undisturbed run, whose peaks were named in order and
+  // left little area unidentified.
+  claim if result.outcome is :published(_) {
+    any Sequencer.run(_, _) returned found {
+      not found.is_cut_off and any name_peaks(peaks, _, _) returned named {
+        peaks == found.peaks and is_in_order(named) and not has_excessive_unidentified_area(named)
+      }
+    }
+  }
+
+  // Only reference gas moves the valve, and after a rejection no sample is run until it has passed.
+  claim if result.stream is :sample { @backflush_tick == old @backflush_tick }
+  claim (result.stream is :sample) == (old @samples_left > 0)
+  claim if result.outcome is :rejected(_) { @samples_left == 0 }
+
   stream: Stream = if @samples_left > 0 { :sample } else { :reference }
   plan = Plan { stream, backflush_tick: @backflush_tick, clears_columns: @was_rejected }
   outcome = Outcome.published(@analyze(plan)) catch reason { Outcome.rejected(reason) }

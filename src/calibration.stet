@@ -27,12 +27,16 @@ pub const factory = Calibration {
 
 // Returns a sample's composition, or fails with a Rejection.
 pub fn Calibration.measure_sample(self, named: [NamedPeak]) -> Composition {
+  claim if succeeds { not has_excessive_unidentified_area(named) }
+
   @measure(named, sample_total_tolerance)
 }
 
 // Returns what a reference run measures by the factory's figures, and the calibration that it
 // gives, or fails with a Rejection.
 pub fn measure_reference(named: [NamedPeak]) -> (Composition, Calibration) {
+  claim if succeeds { not has_excessive_unidentified_area(named) }
+
   measured = factory.measure(named, reference_total_tolerance)
   var ticks = [0; component_count], areas = [0; component_count]
   for at, component in Component.all {

@@ -4,7 +4,11 @@ import ./analyzer { Analyzer, SampleCount }
 import ./gas { Composition }
 import ./instrument { Instrument, ticks_per_second }
 import ./report
+import ./sequencer { Sequencer }
 import ./simulator { Fault, Simulator }
+
+// Nothing injects a sample except by the sequence that waits, and then flushes it backward.
+claim never uses Instrument.inject except [Sequencer.run]
 
 type Well = lean | pipeline | rich
 
