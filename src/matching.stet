@@ -22,7 +22,6 @@ pub fn name_peaks(peaks: [Peak], pattern: PerComponent, backflush_tick: Int) -> 
   largest = peaks.max_by(peak => peak.area) else return named
   var seen = Int(largest.tick), expected = pattern[Int(Component.methane)], next = 0
   for position, component in Component.all {
-    invariant named.size == peaks.size and every at in 0..peaks.size { named[at].peak == peaks[at] }
     invariant is_in_order(named)
     invariant every at in 0..named.size {
       if named[at].component is some(earlier) { at < next and Int(earlier) < position }

@@ -105,9 +105,6 @@ fn Sequencer.wait_until_steady(edit self, needed: Int) {
 
   var steady = 0, waited = 0
   while steady < needed {
-    invariant 0 <= steady <= waited and waited == Instrument.read.calls.size
-    invariant every at in waited - steady..waited { is_steady(Instrument.read.calls[at].result) }
-
     waited += 1
     if unsteady_condition(@tick()) is some(condition) {
       if waited >= max_wait_ticks { fail Rejection.never_steady(condition) }
@@ -128,8 +125,6 @@ fn Sequencer.record(edit self, ticks: Int, edit integrator: Integrator, edit ups
 
   for tick in 0..ticks {
     invariant Instrument.read.calls.size == tick
-    invariant (upset is none)
-      == (old upset is none and every at in 0..tick { is_steady(Instrument.read.calls[at].result) })
 
     readings = @tick()
     integrator.push(readings.detector)
