@@ -149,3 +149,8 @@ test "whatever happens, nothing false is published, and the analyzer recovers" (
   rig.machine.set_faults([])
   expect rig.letters([drift; 4]).contains("S")
 }
+
+test "a trace of nitrogen is kept apart from methane on the fastest columns" {
+  var rig = Rig(Composition.of([0, 400, 999_600, 0, 0, 0, 0, 0, 0, 0]), backflush_tick: 650)
+  expect rig.letters(List.filled_by(12, at => -0.32 - 0.001 * F64(at))) == "RSSSRSSSRSSS"
+}

@@ -21,7 +21,7 @@ pub type Calibration { pub readonly ticks: PerComponent, areas: PerComponent }
 const factory_areas_per_part = [1600, 546, 468, 624, 663, 845, 1066, 1105, 1326, 1365]
 
 pub const factory = Calibration {
-  ticks: [1200, 2250, 2500, 3100, 3700, 5000, 6500, 7400, 9500, 10_500],
+  ticks: [1200, 2150, 2500, 3100, 3700, 5000, 6500, 7400, 9500, 10_500],
   areas: arrays.filled_by(at => certificate.shares[at] * factory_areas_per_part[at]),
 }
 

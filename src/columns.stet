@@ -15,7 +15,7 @@ data Physics {
 // The controller has its own figures, from a factory sheet, which are near these but not the same.
 fn physics(component: Component) -> Physics {
   (short_seconds, total_seconds, aging, area_per_part) = match component {
-    :nitrogen => (3.0, 45.2, 0.8, 541.0)
+    :nitrogen => (2.9, 43.2, 0.8, 541.0)
     :methane => (3.2, 50.3, 0.81, 468.0)
     :carbon_dioxide => (3.8, 62.1, 0.84, 633.0)
     :ethane => (4.4, 74.5, 0.87, 655.0)

@@ -103,6 +103,6 @@ test "from a cold start, the simulated reference gas gives its ten peaks" {
   var sequencer = Sequencer(), machine = Simulator(seed: 1)
   with Instrument = edit machine {
     peaks = sequencer.run(Plan { stream: :reference, backflush_tick: 960 }).peaks
-    expect peaks.map(peak => (peak.tick + 25) / 50) == [24, 45, 50, 62, 75, 101, 131, 149, 191, 211]
+    expect peaks.map(peak => (peak.tick + 25) / 50) == [24, 43, 50, 62, 75, 101, 131, 149, 191, 211]
   }
 }
