@@ -154,3 +154,10 @@ test "a trace of nitrogen is kept apart from methane on the fastest columns" {
   var rig = Rig(Composition.of([0, 400, 999_600, 0, 0, 0, 0, 0, 0, 0]), backflush_tick: 650)
   expect rig.letters(List.filled_by(12, at => -0.32 - 0.001 * F64(at))) == "RSSSRSSSRSSS"
 }
+
+test "from any valve time, on columns of any age, two reference runs are enough" {
+  set_time_limit(120s)
+  var rig = Rig(backflush_tick: 600 + 100 * each(0..=8))
+  drift = 0.02 * F64(each(-18..=16))
+  expect rig.letters([drift; 3]) is "RSS" | "rRS"
+}

@@ -33,6 +33,12 @@ pub fn name_peaks(peaks: [Peak], pattern: PerComponent, backflush_tick: Int) -> 
       pattern[position] * seen / expected
     }
 
+    // A very late valve puts the heavies' window among the light peaks, which are needed to move
+    // it.
+    if component is :heavies and not is_ahead_of(due, pattern[position + 1] * seen / expected) {
+      continue
+    }
+
     at = next + (find_nearest(peaks[next..], due) else continue)
     named[at].component = component
     next = at + 1
@@ -54,6 +60,11 @@ pub spec fn is_in_order(named: [NamedPeak]) -> Bool {
 
 // The heavies don't drift. They come back in a quarter of the time that the valve let them go in.
 fn heavies_tick(backflush_tick: Int) -> Int { backflush_tick * 5 / 4 }
+
+// Whether one window ends before another begins.
+fn is_ahead_of(due: Int, later_due: Int) -> Bool {
+  due * (window_divisor + 1) < later_due * (window_divisor - 1)
+}
 
 // Returns the position of the nearest peak that's in the window. A tie goes to the earlier one.
 fn find_nearest(peaks: [Peak], due: Int) -> Int? {

@@ -44,6 +44,11 @@ test "the heavies are expected by the valve, and not by the drift" {
   expect names([1200, 1440, 3000], largest: 3000) == "C6+ ? CH4"
 }
 
+test "the heavies never take a light component's peak" {
+  expect names([1200, 1333], largest: 1333) == "N2 CH4"
+  expect names([1080, 1200], largest: 1200) == "N2 CH4"
+}
+
 test "any peaks, even out of order, are named in the components' order" (peaks: List<Peak>) {
   positions = name_peaks(peaks, pattern, 960).filter_map(each => each.component.map(c => Int(c)))
   expect positions.is_sorted() and Set.of(positions).size == positions.size
