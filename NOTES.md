@@ -14,3 +14,22 @@
 5. Every injection is flushed backward on time, and nothing is published from a run in which heavy
    components got into the slow column, or light ones were kept out of it.
 6. Each cycle prints one composition, or the reason that it was rejected.
+
+## Other rules
+- The first cycle is of reference gas. So is the one after `--samples` samples, after any rejection,
+  and after a sample whose methane has moved by over 2% since the reference run.
+- After a rejection, the conditions have to hold for five more minutes, to clear the columns.
+- A cycle that's still unsteady after half an hour is rejected without an injection.
+- A reference run moves the valve, even if it's then rejected, so long as it was steady, its signal
+  was on scale with at most 32 peaks, and nitrogen to propane were found. The valve's range is 12 to
+  28 seconds, and a run that needs a time outside it is rejected and leaves the valve alone.
+- A reference run is rejected if its valve was over 4% from the right time, if a share is missing or
+  over 5% from the certificate, or if its amounts total over 20% from a full loop.
+- A reference row shows what the factory's responses measure, so it differs a little from the
+  certificate. Samples are measured by the last reference run.
+- A sample is rejected if it has no methane peak, if that has moved by over 4% since the reference
+  run, or if its amounts total over 3% from a full loop.
+- Any run is rejected if the detector goes off its scale, gives over 32 peaks, or is still in a peak
+  at the end.
+- A component with no peak is published as 0. Unidentified area within the limit is left out.
+- `--backflush` is rounded down to a tick of 20 ms. A fault lasts for its one cycle.
