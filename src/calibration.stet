@@ -1,5 +1,4 @@
 // Turns named peaks into a composition, by comparing them with the reference gas's.
-import arrays
 import ./gas { Component, Composition, PerComponent, certificate, component_count, million }
 import ./matching { NamedPeak, peak_of }
 import ./rejection { Rejection }
@@ -20,9 +19,15 @@ pub type Calibration { pub readonly ticks: PerComponent, areas: PerComponent }
 
 const factory_areas_per_part = [1600, 546, 468, 624, 663, 845, 1066, 1105, 1326, 1365]
 
+fn factory_areas() -> PerComponent {
+  var areas = certificate.shares
+  for at, edit area in areas { area *= factory_areas_per_part[at] }
+  areas
+}
+
 pub const factory = Calibration {
   ticks: [1200, 2150, 2500, 3100, 3700, 5000, 6500, 7400, 9500, 10_500],
-  areas: arrays.filled_by(at => certificate.shares[at] * factory_areas_per_part[at]),
+  areas: factory_areas(),
 }
 
 // Returns a sample's composition, or fails with a Rejection.
