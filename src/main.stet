@@ -7,8 +7,8 @@ import ./report
 import ./sequencer { Sequencer }
 import ./simulator { Fault, Simulator }
 
-// Nothing injects a sample except by the sequence that waits, and then flushes it backward.
-claim never uses Instrument.inject except [Sequencer.run]
+// Nothing moves a valve except the sequence that waits, injects and then flushes backward.
+claim never uses Instrument except [Sequencer.run]
 
 type Well = lean | pipeline | rich
 
