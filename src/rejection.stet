@@ -1,5 +1,6 @@
 // The reasons for which a cycle publishes nothing.
 import ./gas { Component }
+import ./instrument { Tick }
 import ./integrator { Flaw }
 
 pub type Condition = temperature | pressure
@@ -13,6 +14,6 @@ pub type Rejection =
   | unidentified(parts: Int)  // per million of the whole area
   | wrong_total(parts: Int)   // where a full loop has a million
   | off_certificate(Component)
-  | valve_out_of_range(tick: Int)
-  | valve_mistimed(new_tick: Int)
+  | valve_out_of_range(tick: Tick)
+  | valve_mistimed(new_tick: Tick)
   | drifted

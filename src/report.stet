@@ -1,6 +1,6 @@
 // The table that the command prints, with a row for each cycle.
 import ./analyzer { Cycle }
-import ./gas { Component }
+import ./gas { Component, million }
 import ./instrument { ticks_per_second }
 import ./integrator { max_peaks }
 import ./rejection { Rejection }
@@ -34,6 +34,9 @@ fn hundredths(count: Int) -> Text { "{count / 100}.{(count % 100).zero_pad(2)}" 
 fn seconds(ticks: Int) -> Text { "{hundredths(ticks * 100 / ticks_per_second)}s" }
 
 fn explain(reason: Rejection) -> Text {
+  // No reason is blank, including one that's added later.
+  claim result.size >= 20
+
   match reason {
     :never_steady(condition) => "the {condition.name} didn't settle, so nothing was injected"
     :disturbed(condition) => "the {condition.name} wasn't steady during the run"
@@ -41,9 +44,13 @@ fn explain(reason: Rejection) -> Text {
     :bad_signal(:too_many_peaks) => "the detector gave more than {max_peaks} peaks"
     :cut_off => "a peak was still arriving when the run ended"
     :missing(component) => "no {component.formula} peak was found"
-    // This rounds up, so that a share that's over the limit never reads as the limit.
+    // These round away from a good run, so that a share that's past a limit never reads as the
+    // limit.
     :unidentified(parts) => "{hundredths(parts.ceil_div(100))}% of the area is unidentified"
-    :wrong_total(parts) => "the peaks add up to {hundredths(parts / 100)}% of a full loop"
+    :wrong_total(parts) => {
+      rounded = if parts > million { parts.ceil_div(100) } else { parts / 100 }
+      "the peaks add up to {hundredths(rounded)}% of a full loop"
+    }
     :off_certificate(component) => "{component.formula} doesn't match the certificate"
     :valve_out_of_range(tick) =>
       "the valve would have to switch at {seconds(tick)}, out of its range"

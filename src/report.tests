@@ -1,4 +1,5 @@
-import ./gas { certificate }
+import ./analyzer { Outcome }
+import ./gas { Composition, certificate }
 
 test "a composition lines up under the header" {
   cycle = Cycle { stream: :reference, backflush_tick: 961, outcome: :published(certificate) }
@@ -19,3 +20,46 @@ expect explain(:off_certificate(:pentane)) == "nC5 doesn't match the certificate
 
 expect explain(:valve_out_of_range(576))
   == "the valve would have to switch at 11.52s, out of its range"
+
+test explain {
+  :never_steady(:pressure)     => "the pressure didn't settle, so nothing was injected"
+  :disturbed(:temperature)     => "the temperature wasn't steady during the run"
+  :bad_signal(:off_scale)      => "the detector went off its scale"
+  :bad_signal(:too_many_peaks) => "the detector gave more than 32 peaks"
+  :cut_off                     => "a peak was still arriving when the run ended"
+  :missing(:carbon_dioxide)    => "no CO2 peak was found"
+  :unidentified(1_000_000)     => "100.00% of the area is unidentified"
+  :wrong_total(1_030_001)      => "the peaks add up to 103.01% of a full loop"
+  :valve_mistimed(966)         => "the valve was mistimed, and has been moved to 19.32s"
+  :drifted                     => "the peaks have moved too far since the reference run"
+}
+
+// Reads a time such as "19.32s" back as a tick of 20 ms.
+fn tick_in(word: Str) -> Int? {
+  (whole, some(fraction)) = word.trim_suffix("s").cut('.') else return none
+  ms = (try whole.to_int()) * 1000 + (try fraction.to_int()) * 10
+  if fraction.size == 2 and ms % 20 == 0 { ms / 20 } else { none }
+}
+
+test "every time that the valve can have reads back from its row" {
+  for tick in 600..=1400 {
+    outcome = Outcome.rejected(:valve_mistimed(2000 - tick))
+    text = row(1, 0, Cycle { stream: :reference, backflush_tick: tick, outcome })
+    words = text.words().list()
+    expect tick_in(words[3]) == tick and tick_in(words[words.size - 1]) == 2000 - tick
+  }
+}
+
+test "any composition reads back from its row" (amounts: [u16; 10], main: Component) {
+  var weights = [0; 10]
+  for at, amount in amounts { weights[at] = amount }
+  weights[Int(main)] += 1
+  composition = Composition.of(weights)
+  text = row(1, 0, Cycle { stream: :sample, backflush_tick: 960, outcome: :published(composition) })
+  expect text.words().list()[4..].filter_map(word => word.to_int()) == composition.shares[..]
+}
+
+test "any rejection is one line, which ends with its reason" (reason: Rejection) {
+  text = row(1, 0, Cycle { stream: :sample, backflush_tick: 960, outcome: :rejected(reason) })
+  expect text.lines().size == 1 and text.ends_with("rejected: {explain(reason)}")
+}
