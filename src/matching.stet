@@ -73,5 +73,11 @@ fn find_nearest(peaks: [Peak], due: Int) -> Int? {
 }
 
 pub fn peak_of(named: [NamedPeak], component: Component) -> Peak? {
+  // Other modules' claims call this too, so a slip here would be on both of their sides.
+  claim (result is none) == named.all(each => each.component != component)
+  claim if result is some(peak) {
+    named.any(each => each.component == component and each.peak == peak)
+  }
+
   named.first_where(each => each.component == component)?.peak
 }

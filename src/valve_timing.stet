@@ -15,12 +15,18 @@ const landmarks = [Component.nitrogen, :methane, :carbon_dioxide, :ethane, :prop
 // Returns the valve's right time for a reference run's peaks, or fails with a Rejection. It goes by
 // the last light component that was found, since an early valve keeps the pentanes from arriving.
 pub fn right_backflush_tick(named: [NamedPeak]) -> BackflushTick {
+  claim (fails Rejection.missing(_)) == not has_landmarks(named)
+  claim succeeds == can_time_valve(named)
+  claim if succeeds { result == right_tick(named) }
+
   for component in landmarks {
     if peak_of(named, component) is none { fail Rejection.missing(component) }
   }
 
   var tick = 0
-  for each in named {
+  for at, each in named {
+    invariant tick == right_tick(named[..at])
+
     if each.component is some(component) {
       tick = factory_backflush_tick * each.peak.tick / factory.ticks[Int(component)]
     }
@@ -29,12 +35,40 @@ pub fn right_backflush_tick(named: [NamedPeak]) -> BackflushTick {
   BackflushTick.of(tick) else fail Rejection.valve_out_of_range(tick)
 }
 
+// Whether everything from nitrogen to propane was found.
+spec fn has_landmarks(named: [NamedPeak]) -> Bool {
+  peak_of(named, :nitrogen) is not none
+    and peak_of(named, :methane) is not none
+    and peak_of(named, :carbon_dioxide) is not none
+    and peak_of(named, :ethane) is not none
+    and peak_of(named, :propane) is not none
+}
+
+// 19.2 seconds, stretched as the last named peak has been since it left the factory.
+pub spec fn right_tick(named: [NamedPeak]) -> Int {
+  last = named.last() else return 0
+  component = last.component else return right_tick(named[..named.size - 1])
+  960 * last.peak.tick / factory.ticks[Int(component)]
+}
+
+// Whether these peaks give a time, and it's from 12 to 28 seconds.
+pub spec fn can_time_valve(named: [NamedPeak]) -> Bool {
+  has_landmarks(named) and 600 <= right_tick(named) <= 1400
+}
+
 // How well a time still fits the one that it should be.
 pub type Fit = good | fair | bad
 
 // The gap between pentane and hexane is five deviations from each. An error of 4% uses up about one
 // of those, so that under a thousandth of either goes the wrong way.
 pub fn fit(actual: Int, wanted: Int) -> Fit {
+  claim (result is :good) == is_within(actual, wanted, percent: 2)
+  claim (result is :bad) == not is_within(actual, wanted, percent: 4)
+
   error = (actual - wanted).abs() * 100
   if error <= 2 * wanted { :good } else if error <= 4 * wanted { :fair } else { :bad }
+}
+
+pub spec fn is_within(actual: Int, wanted: Int, percent: Int) -> Bool {
+  (100 - percent) * wanted <= 100 * actual <= (100 + percent) * wanted
 }

@@ -29,6 +29,16 @@ test "the valve isn't timed by a run that lacks the pattern" {
   expect right_backflush_tick(peaks_until(:ethane, 100)) fails :missing(:propane)
 }
 
+test "each of nitrogen to propane is needed, and nothing else is" {
+  lost = each(Component.all)
+  peaks = peaks_until(:pentane, 100).filter(each => each.component != lost)
+  if lost is :nitrogen | :methane | :carbon_dioxide | :ethane | :propane {
+    expect right_backflush_tick(peaks) fails :missing(component) and component == lost
+  } else {
+    expect right_backflush_tick(peaks) == 960
+  }
+}
+
 test "a time that the valve can't reach is refused" {
   expect right_backflush_tick(peaks_until(:propane, 60)) fails :valve_out_of_range(576)
   expect right_backflush_tick(peaks_until(:propane, 150)) fails :valve_out_of_range(1440)
