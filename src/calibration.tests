@@ -56,3 +56,46 @@ test "a reference run has to match its certificate" {
     peaks_for(certificate.shares) + [stranger(5_000_000)]
   ) fails :unidentified(_)
 }
+
+// Returns the reference gas's peaks from a loop that's so full, give or take some parts of methane.
+fn certified_loop(percent: Int, extra_methane: Int) -> List<NamedPeak> {
+  var amounts = certificate.shares
+  for edit amount in amounts { amount = amount * percent / 100 }
+  amounts[Int(Component.methane)] += extra_methane
+  peaks_for(amounts)
+}
+
+test "a reference run has to fill the loop to within 20%" {
+  expect measure_reference(certified_loop(each(80, 120), 0)).0 == certificate
+  expect measure_reference(certified_loop(80, -1)) fails :wrong_total(799_999)
+  expect measure_reference(certified_loop(120, 1)) fails :wrong_total(1_200_001)
+}
+
+// Returns the reference gas's peaks, with some parts moved from methane to pentane.
+fn certified_with_pentane(extra: Int) -> List<NamedPeak> {
+  var amounts = certificate.shares
+  amounts[Int(Component.pentane)] += extra
+  amounts[Int(Component.methane)] -= extra
+  peaks_for(amounts)
+}
+
+test "a share may be 5% from the certificate, and no more" {
+  sign = each(-1, 1)
+  expect measure_reference(certified_with_pentane(sign * 50)).0.share(:pentane) == 1000 + sign * 50
+  expect measure_reference(certified_with_pentane(sign * 51)) fails :off_certificate(:pentane)
+}
+
+test "every component of the reference gas is checked" {
+  component = each(Component.all.filter(other => other != :methane))
+
+  // Ethane is a twentieth of the gas, so without it the first share is already too large.
+  expected: Rejection = if component is :ethane {
+    :off_certificate(:heavies)
+  } else {
+    :missing(component)
+  }
+
+  expect measure_reference(certified_but(component, 0)) fails reason and reason == expected
+  expect measure_reference(certified_but(component, each(94, 106))) fails :off_certificate(found)
+    and found == component
+}
