@@ -1,12 +1,14 @@
 // The controller's cycle: choose a gas, run it, and publish or reject what was measured.
-import ./calibration { Calibration, factory, has_excessive_unidentified_area, measure_reference }
+import ./calibration {
+  Calibration, factory, has_excessive_unidentified_area, matches_certificate, measure_reference,
+}
 import ./gas { Component, Composition }
 import ./instrument { Stream }
-import ./matching { is_in_order, name_peaks, peak_of }
+import ./matching { NamedPeak, is_in_order, name_peaks, peak_of }
 import ./integrator { Chromatogram }
 import ./rejection { Rejection }
 import ./sequencer { BackflushTick, Plan, Sequencer }
-import ./valve_timing { fit, right_backflush_tick }
+import ./valve_timing { fit, is_within, pentane_times_valve, right_backflush_tick, right_tick }
 
 pub type SampleCount = Int where it >= 1
 
@@ -23,6 +25,10 @@ pub type Analyzer {
   samples_left: Int = 0,  // before reference gas is due
   was_rejected: Bool = false,
 }
+  // Whenever a sample may be run, the valve is timed by the reference run that will measure it.
+  claim if @samples_left > 0 {
+    @backflush_tick == 960 * @calibration.ticks[Int(Component.pentane)] / 10_500
+  }
 
 pub fn Analyzer.new(backflush_tick: BackflushTick, samples_per_reference: SampleCount) -> Analyzer {
   Analyzer { backflush_tick, samples_per_reference }
@@ -37,6 +43,35 @@ pub fn Analyzer.run_cycle(edit self) -> Cycle {
         peaks == found.peaks and is_in_order(named) and not has_excessive_unidentified_area(named)
       }
     }
+  }
+
+  // A published reference run had its valve within 4% of the time that its own peaks call for. Its
+  // shares are those peaks' by the factory's figures, and they become the calibration.
+  claim if result.stream is :reference and result.outcome is :published(measured) {
+    any Sequencer.run(_, _) returned found {
+      named = name_peaks(found.peaks, factory.ticks, result.backflush_tick)
+      is_within(result.backflush_tick, right_tick(named), percent: 4)
+        and factory.gives(named, measured)
+        and factory.fills_loop(named, percent: 20)
+        and matches_certificate(measured)
+        and @calibration.is_from(named)
+    }
+  }
+
+  // A published sample's methane came within 4% of its time in the calibration, and its shares are
+  // its own peaks' by that calibration.
+  claim if result.stream is :sample and result.outcome is :published(measured) {
+    any Sequencer.run(_, _) returned found {
+      named = name_peaks(found.peaks, @calibration.ticks, result.backflush_tick)
+      has_methane_within(named, @calibration, percent: 4)
+        and @calibration.gives(named, measured)
+        and @calibration.fills_loop(named, percent: 3)
+    }
+  }
+
+  // So that calibration is always from the last reference run that was published.
+  claim if result.stream is :sample or result.outcome is :rejected(_) {
+    @calibration == old @calibration
   }
 
   // Only reference gas moves the valve, and after a rejection no sample is run until it has passed.
@@ -54,7 +89,14 @@ pub fn Analyzer.run_cycle(edit self) -> Cycle {
   Cycle { stream, backflush_tick: plan.backflush_tick, outcome }
 }
 
+spec fn has_methane_within(named: [NamedPeak], calibration: Calibration, percent: Int) -> Bool {
+  methane = peak_of(named, :methane) else return false
+  is_within(methane.tick, calibration.ticks[Int(Component.methane)], percent)
+}
+
 fn Analyzer.analyze(edit self, plan: Plan) -> Composition {
+  proved require (plan.stream is :sample) == (@samples_left > 0)
+
   found = @sequencer.run(plan)
   match plan.stream {
     :reference => @analyze_reference(found)
@@ -63,6 +105,8 @@ fn Analyzer.analyze(edit self, plan: Plan) -> Composition {
 }
 
 fn Analyzer.analyze_reference(edit self, found: Chromatogram) -> Composition {
+  proved require @samples_left <= 0
+
   // The factory's pattern is used each time, so that one bad calibration can't lead to another.
   named = name_peaks(found.peaks, factory.ticks, @backflush_tick)
   used_tick = replace(edit @backflush_tick, right_backflush_tick(named))
@@ -72,6 +116,7 @@ fn Analyzer.analyze_reference(edit self, found: Chromatogram) -> Composition {
   if found.is_cut_off { fail Rejection.cut_off }
 
   (measured, calibration) = measure_reference(named)
+  proof pentane_times_valve(named)
   @calibration = calibration
   @samples_left = @samples_per_reference
   measured

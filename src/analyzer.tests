@@ -1,5 +1,6 @@
 import ./gas { PerComponent, certificate }
 import ./instrument { Instrument }
+import ./integrator { Peak }
 import ./simulator { Fault, Simulator }
 
 const field_gas = Composition.of([700, 15_000, 920_000, 8000, 40_000, 11_000, 2000, 2200, 600, 500])
@@ -160,4 +161,83 @@ test "from any valve time, on columns of any age, two reference runs are enough"
   var rig = Rig(backflush_tick: 600 + 100 * each(0..=8))
   drift = 0.02 * F64(each(-18..=16))
   expect rig.letters([drift; 3]) is "RSS" | "rRS"
+}
+
+// The rest of these tests hand the analyzer exact peaks, to try its limits to the tick.
+
+const factory_ticks = [1200, 2150, 2500, 3100, 3700, 5000, 6500, 7400, 9500, 10_500]
+const factory_responses = [1600, 546, 468, 624, 663, 845, 1066, 1105, 1326, 1365]
+
+// Returns the peaks that a gas gives the analyzer, on columns that take so many thousandths of the
+// factory's time.
+fn Analyzer.peaks_of(self, mixture: Composition, thousandths: Int = 1000) -> Chromatogram {
+  peaks = List.filled_by(10, at => Peak {
+    tick: if at == 0 { @backflush_tick * 5 / 4 } else { factory_ticks[at] * thousandths / 1000 },
+    area: mixture.shares[at] * factory_responses[at],
+  })
+
+  Chromatogram { peaks, is_cut_off: false }
+}
+
+fn calibrated() -> Analyzer {
+  var analyzer = Analyzer(960, 3)
+  expect analyzer.analyze_reference(analyzer.peaks_of(certificate)) == certificate
+  analyzer
+}
+
+test "a reference run's valve may be 4% from the right time, and is moved either way" {
+  (start, is_near) = each((959, false), (960, true), (1040, true), (1041, false))
+  var analyzer = Analyzer(start, 3)
+  found = analyzer.peaks_of(certificate, 1042)
+  if is_near {
+    expect analyzer.analyze_reference(found) == certificate
+  } else {
+    expect analyzer.analyze_reference(found) fails :valve_mistimed(1000)
+  }
+
+  expect analyzer.backflush_tick == 1000 and analyzer.samples_left == if is_near { 3 } else { 0 }
+}
+
+test "a sample's methane may move by 4%, and by 2% before reference gas is due" {
+  var analyzer = calibrated()
+  sign = each(-1, 1)
+  expect analyzer.analyze_sample(analyzer.peaks_of(field_gas, 1000 + sign * 41)) fails :drifted
+
+  (moved, samples_left) = each((20, 2), (21, 0), (40, 0))
+  expect analyzer.analyze_sample(analyzer.peaks_of(field_gas, 1000 + sign * moved)) == field_gas
+  expect analyzer.samples_left == samples_left
+}
+
+test "a sample that's cut off, or has no peaks, is rejected" {
+  var analyzer = calibrated()
+  found = analyzer.peaks_of(field_gas)
+  expect analyzer.analyze_sample(Chromatogram { ..found, is_cut_off: true }) fails :cut_off
+  expect analyzer.analyze_sample(Chromatogram { ..found, peaks: [] }) fails :missing(:methane)
+}
+
+test "a sample is named by the last reference run, and a reference run by the factory's pattern" {
+  // Pentane moves by 2% each time, so it's still in the last window when it leaves the factory's.
+  var analyzer = Analyzer(960, 3), reference = analyzer.peaks_of(certificate)
+  reference.peaks[9].tick = 10_710
+  expect analyzer.analyze_reference(reference) == certificate
+
+  var sample = analyzer.peaks_of(field_gas)
+  sample.peaks[9].tick = 10_920
+  expect analyzer.analyze_sample(sample) == field_gas
+
+  analyzer.samples_left = 0
+  reference = analyzer.peaks_of(certificate)
+  reference.peaks[9].tick = 10_920
+  expect analyzer.analyze_reference(reference) fails :missing(:pentane)
+}
+
+test "a sample is measured by the latest reference run" {
+  // The detector gives 10% more, which no sample could pass by the first calibration.
+  var analyzer = calibrated()
+  analyzer.samples_left = 0
+  var reference = analyzer.peaks_of(certificate), sample = analyzer.peaks_of(field_gas)
+  for edit peak in reference.peaks { peak.area = peak.area * 11 / 10 }
+  for edit peak in sample.peaks { peak.area = peak.area * 11 / 10 }
+  expect analyzer.analyze_reference(reference) == certificate
+  expect analyzer.analyze_sample(sample) == field_gas
 }

@@ -2,7 +2,7 @@
 // before hexane has. Neither can be seen there, but both drift with the peaks that can.
 import ./calibration { factory }
 import ./gas { Component }
-import ./matching { NamedPeak, peak_of }
+import ./matching { NamedPeak, is_in_order, peak_of }
 import ./rejection { Rejection }
 import ./sequencer { BackflushTick }
 
@@ -49,6 +49,17 @@ pub spec fn right_tick(named: [NamedPeak]) -> Int {
   last = named.last() else return 0
   component = last.component else return right_tick(named[..named.size - 1])
   960 * last.peak.tick / factory.ticks[Int(component)]
+}
+
+// Pentane is the last component, so if it was found, it decides.
+pub proof fn pentane_times_valve(named: [NamedPeak]) {
+  require is_in_order(named)
+
+  claim every each in named {
+    if each.component is some(:pentane) { right_tick(named) == 960 * each.peak.tick / 10_500 }
+  }
+
+  if named.size > 0 { pentane_times_valve(named[..named.size - 1]) }
 }
 
 // Whether these peaks give a time, and it's from 12 to 28 seconds.
