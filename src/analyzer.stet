@@ -3,11 +3,11 @@ import ./calibration {
   Calibration, factory, has_excessive_unidentified_area, matches_certificate, measure_reference,
 }
 import ./gas { Component, Composition }
-import ./instrument { Stream }
+import ./instrument { Instrument, Stream }
 import ./matching { NamedPeak, is_in_order, name_peaks, peak_of }
 import ./integrator { Chromatogram }
 import ./rejection { Rejection }
-import ./sequencer { BackflushTick, Plan, Sequencer }
+import ./sequencer { BackflushTick, Plan, Sequencer, has_been_steady }
 import ./valve_timing { fit, is_within, pentane_times_valve, right_backflush_tick, right_tick }
 
 pub type SampleCount = Int where it >= 1
@@ -35,6 +35,27 @@ pub fn Analyzer.new(backflush_tick: BackflushTick, samples_per_reference: Sample
 }
 
 pub fn Analyzer.run_cycle(edit self) -> Cycle {
+  // A cycle is one run, of the gas that it names.
+  claim Sequencer.run.calls.size == 1
+  claim Instrument.select called
+    and every Instrument.select(chosen) returned _ { chosen == result.stream }
+
+  // The valve switches once after an injection, on the very tick that the cycle names.
+  claim Instrument.inject.calls.size <= 1
+  claim Instrument.backflush.calls.size == Instrument.inject.calls.size
+  claim after Instrument.inject() returned _ { Instrument.read.calls.size == 15_000 }
+  claim after Instrument.backflush() returned _ {
+    Instrument.read.calls.size == 15_000 - result.backflush_tick
+  }
+
+  claim result.backflush_tick == old @backflush_tick
+
+  // After a rejection, the columns get five minutes more to clear.
+  claim @was_rejected == (result.outcome is :rejected(_))
+  claim before Instrument.inject() {
+    if old @was_rejected { has_been_steady(ticks: 16_500) }
+  }
+
   // A composition is only published for an undisturbed run, whose peaks were named in order and
   // left little area unidentified.
   claim if result.outcome is :published(_) {

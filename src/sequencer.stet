@@ -35,13 +35,23 @@ spec fn is_steady(answer: Readings?) -> Bool {
   79_900 <= readings.millidegrees <= 80_100 and 398_000 <= readings.pascals <= 402_000
 }
 
+// Whether so many of the latest readings were all steady.
+pub spec fn has_been_steady(ticks: Int) -> Bool {
+  reads = Instrument.read.calls
+  reads.size >= ticks and every at in reads.size - ticks..reads.size { is_steady(reads[at].result) }
+}
+
 // Returns the run's peaks, or fails with a Rejection.
 pub fn Sequencer.run(edit self, plan: Plan) -> Chromatogram {
   // No sample is injected unless every reading of the last 30 seconds was steady.
+  claim before Instrument.inject() { has_been_steady(ticks: 1500) }
   claim before Instrument.inject() {
-    reads = Instrument.read.calls
-    reads.size >= 1500 and every at in reads.size - 1500..reads.size { is_steady(reads[at].result) }
+    if plan.clears_columns { has_been_steady(ticks: 16_500) }
   }
+
+  // The planned gas has been filling the loop for all of that time.
+  claim Instrument.select called
+  claim before Instrument.select(stream) { stream == plan.stream and Instrument.read never called }
 
   // The sample is never left to go down the slow column, even if the run is rejected.
   claim Instrument.inject.calls.size <= 1
@@ -53,13 +63,12 @@ pub fn Sequencer.run(edit self, plan: Plan) -> Chromatogram {
     Instrument.read.calls.size == 15_000 - plan.backflush_tick
   }
 
+  // The short column stays reversed to the run's end, and is then ready for the next one.
+  claim after Instrument.forward() returned _ { Instrument.read never called }
+  claim after Instrument.backflush() returned _ { Instrument.forward called }
+
   // A run that isn't rejected was injected, and was steady from then to its end.
-  claim if succeeds {
-    reads = Instrument.read.calls
-    Instrument.inject called
-      and reads.size >= 15_000
-      and every at in reads.size - 15_000..reads.size { is_steady(reads[at].result) }
-  }
+  claim if succeeds { Instrument.inject called and has_been_steady(ticks: 15_000) }
 
   Instrument.select(plan.stream)
   @wait_until_steady(if plan.clears_columns { settle_ticks + run_ticks } else { settle_ticks })
@@ -97,11 +106,7 @@ inline fn Sequencer.tick(edit self) -> Readings {
 // Returns after so many steady readings in a row. It gives up at the first unsteady one that comes
 // after the longest wait.
 fn Sequencer.wait_until_steady(edit self, needed: Int) {
-  claim if succeeds {
-    reads = Instrument.read.calls
-    reads.size >= needed
-      and every at in reads.size - needed..reads.size { is_steady(reads[at].result) }
-  }
+  claim if succeeds { has_been_steady(needed) }
 
   var steady = 0, waited = 0
   while steady < needed {
