@@ -10,6 +10,10 @@ import ./simulator { Fault, Simulator }
 // Nothing moves a valve except the sequence that waits, injects and then flushes backward.
 claim never uses Instrument except [Sequencer.run]
 
+// Every run belongs to a cycle, and nothing but the table and the help goes to standard output.
+claim never uses Sequencer.run except [Analyzer.run_cycle]
+claim never uses Stdout except [run, cli.read, cli.report]
+
 type Well = lean | pipeline | rich
 
 table well_gas(well: Well) -> Composition {
@@ -52,6 +56,24 @@ fn Options.faults_in(self, cycle: Int) -> List<Fault> {
 }
 
 fn run(options: Options) {
+  // After the header, each cycle prints one row, which is that cycle's.
+  claim never uses Stdout except [Console.print]
+  claim Analyzer.run_cycle.calls.size == options.cycles
+  claim Console.print.calls.size == options.cycles + 1
+  claim before Analyzer.run_cycle(_) {
+    Console.print.calls.size == Analyzer.run_cycle.calls.size + 1
+  }
+
+  claim before Console.print(text) {
+    Analyzer.run_cycle never called or (last report.row returned row and row == text)
+  }
+
+  claim before report.row(number, _, cycle) {
+    number == Analyzer.run_cycle.calls.size
+      and last Analyzer.run_cycle returned ran
+      and ran == cycle
+  }
+
   var machine = Simulator(options.seed, well_gas(options.gas))
   var analyzer = Analyzer(options.backflush.ms() * ticks_per_second / 1000, options.samples)
   Console.print(report.header())

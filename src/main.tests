@@ -57,6 +57,61 @@ test "a fault in either gas rejects its cycle with the reason, and only that cyc
   })
 }
 
+test "the time that a row moves the valve to is the next row's" with scenarios {
+  with_tool(() => {
+    printed = rows("--cycles 2 --backflush 24s --drift 0")
+    expect printed[0][17..]
+      == "reference 24.00s  rejected: the valve was mistimed, and has been moved to 19.32s"
+    expect printed[1][17..33] == "reference 19.32s" and shares(printed[1]).sum() == 1_000_000
+  })
+}
+
+test "a sample that has drifted too far says so" with scenarios {
+  with_tool(() => {
+    expect rows("--cycles 2 --drift 6")[1]
+      .ends_with("rejected: the peaks have moved too far since the reference run")
+  })
+}
+
+test "--backflush is rounded down to a tick" with scenarios {
+  with_tool(() => {
+    expect rows("--cycles 1 --backflush 19.219s")[0][27..33] == "19.20s"
+  })
+}
+
+type BackflushMs = Int where 12_000 <= it <= 28_000
+type EarlyCycle = Int where 1 <= it <= 4
+
+test "with any options, each cycle prints a true composition or a reason" (
+  well: Well,
+  drift: DriftPercent,
+  backflush_ms: BackflushMs,
+  seed: Int,
+  fault: (EarlyCycle, Fault)?,
+) with scenarios {
+  set_time_limit(120s)
+  var arguments =
+    "--cycles 4 --gas {well.name} --drift {drift} --backflush {backflush_ms}ms --seed {seed}"
+  if fault is some((cycle, kind)) { arguments.add(" --fault {cycle}={kind.name}") }
+  with_tool(() => {
+    printed = rows(arguments)
+    expect printed.map(row => row[..5].trim().to_int()) == [1, 2, 3, 4]
+    for row in printed {
+      if row[33..].strip_prefix("  rejected: ") is some(reason) {
+        expect reason.words().count() >= 5
+        continue
+      }
+
+      expect shares(row).size == 10 and shares(row).sum() == 1_000_000
+      if row.contains("sample") {
+        for at, share in well_gas(well).shares {
+          expect (shares(row)[at] - share).abs() <= share / 100 + 15
+        }
+      }
+    }
+  })
+}
+
 test "a seed repeats its noise" with scenarios {
   with_tool(() => {
     expect rows("--cycles 1 --seed 5") == rows("--cycles 1 --seed 5")
