@@ -1,6 +1,7 @@
 // The controller's cycle: choose a gas, run it, and publish or reject what was measured.
 import ./calibration {
-  Calibration, factory, has_excessive_unidentified_area, matches_certificate, measure_reference,
+  Calibration, factory, has_excessive_unidentified_area, is_good_reference, matches_certificate,
+  measure_reference,
 }
 import ./gas { Component, Composition }
 import ./instrument { Instrument, Stream }
@@ -8,7 +9,9 @@ import ./matching { NamedPeak, is_in_order, name_peaks, peak_of }
 import ./integrator { Chromatogram }
 import ./rejection { Rejection }
 import ./sequencer { BackflushTick, Plan, Sequencer, has_been_steady }
-import ./valve_timing { fit, is_within, pentane_times_valve, right_backflush_tick, right_tick }
+import ./valve_timing {
+  can_time_valve, fit, is_within, pentane_times_valve, right_backflush_tick, right_tick,
+}
 
 pub type SampleCount = Int where it >= 1
 
@@ -71,7 +74,7 @@ pub fn Analyzer.run_cycle(edit self) -> Cycle {
   claim if result.stream is :reference and result.outcome is :published(measured) {
     any Sequencer.run(_, _) returned found {
       named = name_peaks(found.peaks, factory.ticks, result.backflush_tick)
-      is_within(result.backflush_tick, right_tick(named), percent: 4)
+      was_well_timed(named, result.backflush_tick)
         and factory.gives(named, measured)
         and factory.fills_loop(named, percent: 20)
         and matches_certificate(measured)
@@ -84,15 +87,50 @@ pub fn Analyzer.run_cycle(edit self) -> Cycle {
   claim if result.stream is :sample and result.outcome is :published(measured) {
     any Sequencer.run(_, _) returned found {
       named = name_peaks(found.peaks, @calibration.ticks, result.backflush_tick)
-      has_methane_within(named, @calibration, percent: 4)
-        and @calibration.gives(named, measured)
-        and @calibration.fills_loop(named, percent: 3)
+      is_good_sample(named, @calibration) and @calibration.gives(named, measured)
     }
   }
 
   // So that calibration is always from the last reference run that was published.
   claim if result.stream is :sample or result.outcome is :rejected(_) {
     @calibration == old @calibration
+  }
+
+  // A sample that's within every limit is published.
+  claim every Sequencer.run(_, _) returned found {
+    named = name_peaks(found.peaks, @calibration.ticks, result.backflush_tick)
+    if result.stream is :sample and not found.is_cut_off and is_good_sample(named, @calibration) {
+      result.outcome is :published(_)
+        and @samples_left
+          == if has_methane_within(named, @calibration, percent: 2) {
+            old @samples_left - 1
+          } else {
+            0
+          }
+    }
+  }
+
+  // So is a reference run. If its peaks give a valve time, that's used even after a rejection.
+  claim every Sequencer.run(_, _) returned found {
+    named = name_peaks(found.peaks, factory.ticks, result.backflush_tick)
+    if result.stream is :reference {
+      @backflush_tick
+          == (if can_time_valve(named) { right_tick(named) } else { old @backflush_tick })
+        and if not found.is_cut_off
+            and was_well_timed(named, result.backflush_tick)
+            and is_good_reference(named) {
+              result.outcome is :published(_)
+            }
+    }
+  }
+
+  claim if result.stream is :reference and result.outcome is :published(_) {
+    @samples_left == old @samples_per_reference
+  }
+
+  claim @samples_per_reference == old @samples_per_reference
+  claim every Sequencer.run(_, _) failed reason {
+    result.outcome == :rejected(reason) and @backflush_tick == old @backflush_tick
   }
 
   // Only reference gas moves the valve, and after a rejection no sample is run until it has passed.
@@ -108,6 +146,16 @@ pub fn Analyzer.run_cycle(edit self) -> Cycle {
   @was_rejected = outcome is :rejected(_)
   if @was_rejected { @samples_left = 0 }
   Cycle { stream, backflush_tick: plan.backflush_tick, outcome }
+}
+
+spec fn was_well_timed(named: [NamedPeak], used_tick: Int) -> Bool {
+  can_time_valve(named) and is_within(used_tick, right_tick(named), percent: 4)
+}
+
+spec fn is_good_sample(named: [NamedPeak], calibration: Calibration) -> Bool {
+  has_methane_within(named, calibration, percent: 4)
+    and not has_excessive_unidentified_area(named)
+    and calibration.fills_loop(named, percent: 3)
 }
 
 spec fn has_methane_within(named: [NamedPeak], calibration: Calibration, percent: Int) -> Bool {

@@ -70,6 +70,11 @@ pub fn Sequencer.run(edit self, plan: Plan) -> Chromatogram {
   // A run that isn't rejected was injected, and was steady from then to its end.
   claim if succeeds { Instrument.inject called and has_been_steady(ticks: 15_000) }
 
+  // A steady instrument gets its sample, and only a flaw in the signal can then reject the run.
+  claim if every Instrument.read() returned readings { is_steady(readings) } {
+    Instrument.inject.calls.size == 1 and (succeeds or fails Rejection.bad_signal(_))
+  }
+
   Instrument.select(plan.stream)
   @wait_until_steady(if plan.clears_columns { settle_ticks + run_ticks } else { settle_ticks })
 
