@@ -163,6 +163,37 @@ test "from any valve time, on columns of any age, two reference runs are enough"
   expect rig.letters([drift; 3]) is "RSS" | "rRS"
 }
 
+// The next two tests ask whether 4% is tight enough, by crossing that limit in small steps while
+// `Rig.cycle` looks at where the hexane and the pentane really went.
+
+test "the worst valve time that a reference run is published with does no harm" {
+  set_time_limit(120s)
+  (percent, sign) = (each(-34, 0, 34), each(-1, 1))
+  var letters = ""
+  for thousandths in 30..=54 by 3 {
+    var rig = Rig(backflush_tick: 966 * (100 + percent) * (1000 + sign * thousandths) / 100_000)
+    letters.add(rig.letters([F64(percent) / 100.0]))
+  }
+
+  expect letters.starts_with("R") and letters.ends_with("r")
+}
+
+test "the worst drift that a sample is published with does no harm" {
+  set_time_limit(120s)
+  (percent, sign) = (each(-37, -20, 0, 25), each(-1, 1))
+  drift = F64(percent) / 100.0
+  var rig = Rig(backflush_tick: 966 * (100 + percent) / 100), letters = ""
+  expect rig.letters([drift]) == "R"
+  for thousandths in 35..=47 {
+    // Methane feels 0.81 of the drift, so this moves it by so many thousandths.
+    jump = F64(sign * thousandths) / 1000.0 * (1.0 / 0.81 + drift)
+    var later = copy rig
+    letters.add(later.letters([drift + jump]))
+  }
+
+  expect letters.starts_with("S") and letters.ends_with("s")
+}
+
 // The rest of these tests hand the analyzer exact peaks, to try its limits to the tick.
 
 const factory_ticks = [1200, 2150, 2500, 3100, 3700, 5000, 6500, 7400, 9500, 10_500]
