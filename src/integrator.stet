@@ -64,6 +64,7 @@ pub fn Integrator.new() -> Integrator { Integrator {} }
 // Takes the next reading. An integrator is for one run, of at most `run_ticks` readings.
 pub inline fn Integrator.push(edit self, reading: Counts) {
   claim never allocates
+  claim @went_off_scale() == (old @went_off_scale() or not is_on_scale(reading))
 
   if reading == 0 or reading == full_scale { @flaw = :off_scale }
   @total += reading
@@ -73,6 +74,8 @@ pub inline fn Integrator.push(edit self, reading: Counts) {
 
 // Fails with the signal's Flaw, if it had one.
 pub fn Integrator.finish(self) -> Chromatogram {
+  claim (fails Flaw.off_scale) == @went_off_scale()
+
   if @flaw is some(flaw) { fail flaw }
 
   // A step or a dip in the baseline can leave a span that has no area above it.
@@ -80,6 +83,11 @@ pub fn Integrator.finish(self) -> Chromatogram {
   peaks = spans.map(span => Peak { tick: span.apex * bunch_ticks, area: span.area })
   Chromatogram { peaks, is_cut_off: @phase is not :baseline }
 }
+
+pub spec fn Integrator.went_off_scale(self) -> Bool { @flaw == :off_scale }
+
+// A reading at either end of the 24-bit converter's scale may stand for anything beyond it.
+pub spec fn is_on_scale(reading: Int) -> Bool { 0 < reading < 16_777_215 }
 
 inline fn Integrator.total_at(self, at: Int) -> Int { @totals[at & (history_size - 1)] }
 
@@ -89,6 +97,8 @@ inline fn Integrator.point(self, at: Int) -> Point {
 }
 
 fn Integrator.end_bunch(edit self) {
+  claim @went_off_scale() == old @went_off_scale()
+
   @ticks_in_bunch = 0
   @bunches += 1
   @totals[@bunches & (history_size - 1)] = @total

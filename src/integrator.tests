@@ -75,6 +75,26 @@ test "a reading at either end of the scale is a flaw" {
   expect integrate(signal) fails :off_scale
 }
 
+test "a span with no area above the baseline isn't a peak" {
+  // A step has 1,600 above the straight baseline, and a sag that's too gentle to notice takes it
+  // back.
+  var signal = List<Counts>.filled_by(run_ticks, tick => if tick < 5000 { 1000 } else { 1016 })
+  for tick in 5080..5280 { signal[tick] -= 8 }
+  expect integrate(signal).peaks.is_empty()
+
+  signal[5100] += 1
+  expect integrate(signal).peaks.map(peak => peak.area) == [1]
+}
+
+test "a flat valley is divided where it begins" {
+  var signal = List<Counts>.filled(run_ticks, 1000)
+  for tick in 5000..5400 {
+    signal[tick] = if 5100 <= tick < 5300 { 1500 } else { 3000 }
+  }
+
+  expect integrate(signal).peaks.map(peak => peak.area) == [210_000, 290_000]
+}
+
 test "a peak that the run's end cuts off is noted, and the earlier ones are kept" {
   bumps = [5000, run_ticks - 100].map(tick => Bump { tick, width: 100, area: 1_000_000 })
   found = integrate(draw(bumps))

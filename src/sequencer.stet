@@ -2,7 +2,7 @@
 import ./instrument {
   Instrument, Readings, Stream, carrier_pascals, oven_millidegrees, run_ticks, ticks_per_second,
 }
-import ./integrator { Chromatogram, Integrator }
+import ./integrator { Chromatogram, Integrator, is_on_scale }
 import ./oven { Thermostat }
 import ./rejection { Condition, Rejection }
 
@@ -41,6 +41,10 @@ pub spec fn has_been_steady(ticks: Int) -> Bool {
   reads.size >= ticks and every at in reads.size - ticks..reads.size { is_steady(reads[at].result) }
 }
 
+spec fn has_stayed_on_scale() -> Bool {
+  every Instrument.read() returned readings { is_on_scale(readings.detector) }
+}
+
 // Returns the run's peaks, or fails with a Rejection.
 pub fn Sequencer.run(edit self, plan: Plan) -> Chromatogram {
   // No sample is injected unless every reading of the last 30 seconds was steady.
@@ -69,6 +73,20 @@ pub fn Sequencer.run(edit self, plan: Plan) -> Chromatogram {
 
   // A run that isn't rejected was injected, and was steady from then to its end.
   claim if succeeds { Instrument.inject called and has_been_steady(ticks: 15_000) }
+
+  // The integrator is given just the run's readings, and none of them was off the scale.
+  claim before Integrator.push(_, reading) {
+    Instrument.inject called
+      and last Instrument.read returned readings
+      and readings.detector == reading
+  }
+
+  claim if succeeds { Integrator.push.calls.size == 15_000 }
+  claim if succeeds {
+    after Instrument.inject() returned _ { has_stayed_on_scale() }
+  }
+
+  claim if succeeds { last Integrator.finish returned found and found == result }
 
   // A steady instrument gets its sample, and only a flaw in the signal can then reject the run.
   claim if every Instrument.read() returned readings { is_steady(readings) } {
@@ -129,12 +147,14 @@ fn Sequencer.wait_until_steady(edit self, needed: Int) {
 fn Sequencer.record(edit self, ticks: Int, edit integrator: Integrator, edit upset: Condition?) {
   require ticks >= 0
 
-  claim Instrument.read.calls.size == ticks
+  claim Instrument.read.calls.size == ticks and Integrator.push.calls.size == ticks
+  claim integrator.went_off_scale()
+    == (old integrator.went_off_scale() or not has_stayed_on_scale())
   claim (upset is none)
     == (old upset is none and every at in 0..ticks { is_steady(Instrument.read.calls[at].result) })
 
   for tick in 0..ticks {
-    invariant Instrument.read.calls.size == tick
+    invariant Instrument.read.calls.size == tick and Integrator.push.calls.size == tick
 
     readings = @tick()
     integrator.push(readings.detector)

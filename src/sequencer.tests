@@ -89,11 +89,19 @@ test "one unsteady reading rejects a run, but the valves still finish" {
   expect bench.log == usual_log
 }
 
+test "a run is rejected for the first condition that was upset" {
+  var bench = Bench { odd_from: 2000, odd_to: 2000, odd: unsteady(:pressure, 1) }
+  var sequencer = Sequencer(), integrator = Integrator(), upset: Condition? = :temperature
+  with Instrument = edit bench { sequencer.record(3000, edit integrator, edit upset) }
+  expect upset == :temperature
+}
+
 test "a flaw in the signal rejects a run" {
+  tick = each(1501, 2000, 9000, 16_500)
   var bench = Bench {
-    odd_from: 9000,
-    odd_to: 9000,
-    odd: Readings { ..steady_readings, detector: 0 },
+    odd_from: tick,
+    odd_to: tick,
+    odd: Readings { ..steady_readings, detector: each(0, 16_777_215) },
   }
 
   expect bench.run() fails :bad_signal(:off_scale)
