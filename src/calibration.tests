@@ -1,5 +1,8 @@
 import ./integrator { Peak }
 
+// The claims take these figures as given.
+expect factory.ticks == [1200, 2150, 2500, 3100, 3700, 5000, 6500, 7400, 9500, 10_500]
+
 // Returns the peaks that these amounts would give on an instrument fresh from the factory.
 fn peaks_for(amounts: PerComponent) -> List<NamedPeak> {
   Component.all.filter(component => amounts[Int(component)] > 0).map(component => {

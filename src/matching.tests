@@ -44,6 +44,22 @@ test "the heavies are expected by the valve, and not by the drift" {
   expect names([1200, 1440, 3000], largest: 3000) == "C6+ ? CH4"
 }
 
+test "the heavies' window is a fortieth around five quarters of the valve's time" {
+  expect names([each(1170, 1230), 2500], largest: 2500) == "C6+ CH4"
+  expect names([each(1169, 1231), 2500], largest: 2500) == "? CH4"
+}
+
+test "the heavies are named until their window meets nitrogen's" {
+  // Nitrogen is due at 1,262, and then at 1,261.
+  expect names([1200, 1403], largest: 1403) == "C6+ CH4"
+  expect names([1200, 1402], largest: 1402) == "? CH4"
+}
+
+test "methane sets the scale, even if nitrogen is at the edge of its window" {
+  // By this nitrogen, methane would be due nearer to the stranger.
+  expect names([2195, 2440, 2500, 3100], largest: 2500) == "N2 ? CH4 CO2"
+}
+
 test "the heavies never take a light component's peak" {
   expect names([1200, 1333], largest: 1333) == "N2 CH4"
   expect names([1080, 1200], largest: 1200) == "N2 CH4"
@@ -52,4 +68,53 @@ test "the heavies never take a light component's peak" {
 test "any peaks, even out of order, are named in the components' order" (peaks: List<Peak>) {
   positions = name_peaks(peaks, pattern, 960).filter_map(each => each.component.map(c => Int(c)))
   expect positions.is_sorted() and Set.of(positions).size == positions.size
+}
+
+// The plain version, from README.md. It returns each peak's component, given the largest's tick.
+fn plain_names(ticks: [Int], largest: Int) -> List<Component?> {
+  var components = List<Component?>.filled(ticks.size, none)
+  var guide = Component.methane, guide_tick = largest, first_free = 0
+  for component in Component.all {
+    due = if component is :heavies {
+      1200
+    } else {
+      pattern[Int(component)] * guide_tick / pattern[Int(guide)]
+    }
+
+    var best: Int? = none
+    for at in first_free..ticks.size {
+      miss = (ticks[at] - due).abs()
+      if 1000 * miss > 25 * due { continue }
+      if best is some(other) and (ticks[other] - due).abs() <= miss { continue }
+      best = at
+    }
+
+    chosen = best else continue
+    components[chosen] = component
+    first_free = chosen + 1
+    if component is not :heavies | :nitrogen { (guide, guide_tick) = (component, ticks[chosen]) }
+  }
+
+  components
+}
+
+type Speed = Int where 60 <= it <= 135
+type Thousandths = Int where -40 <= it <= 40
+
+test "it agrees with the plain version, on peaks in and around the windows" (
+  near: [(Component, Thousandths); 14],
+  percent: Speed,
+) {
+  largest = 25 * percent
+  var ticks: List<Int> = [largest]
+  for (component, offset) in near {
+    due = if component is :heavies { 1200 } else { pattern[Int(component)] * percent / 100 }
+    ticks.push_unique(due * (1000 + offset) / 1000)
+  }
+
+  ticks.sort()
+  peaks = ticks.map(tick => Peak { tick, area: if tick == largest { 1000 } else { 10 } })
+  named = name_peaks(peaks, pattern, 960)
+  expect named.map(each => each.component) == plain_names(ticks, largest)
+  expect peak_of(named, :methane)?.tick == largest
 }
