@@ -57,6 +57,39 @@ test "a fault in either gas rejects its cycle with the reason, and only that cyc
   })
 }
 
+test "README.md's example prints what it shows" with scenarios {
+  with_tool(() => {
+    result = run_command("--cycles 7 --backflush 24s --drift 3 --fault 5=contaminant")
+    expect result.stdout.trim_end() == """
+      cycle      time  gas        valve    C6+     N2    CH4    CO2   C2H6   C3H8    iC4    nC4    iC5    nC5
+          1   0:17:36  reference 24.00s  rejected: the valve was mistimed, and has been moved to 19.32s
+          2   0:28:06  reference 19.32s    984  24786 896495  10152  49426  10161   2954   3044    982   1016
+          3   0:33:36  sample    19.40s    700  14997 920011   7998  39996  10997   2000   2200    600    501
+          4   0:39:06  sample    19.40s    699  15000 920010   7998  39999  10996   1999   2200    599    500
+          5   0:44:36  sample    19.40s  rejected: 1.52% of the area is unidentified
+          6   0:55:06  reference 19.40s    984  24784 896507  10148  49420  10159   2954   3044    982   1018
+          7   1:00:36  sample    19.80s    699  15001 920001   8001  40001  11001   1998   2198    601    499
+      """
+  })
+}
+
+test "with no options, twelve cycles follow a drift of 6%" with scenarios {
+  with_tool(() => {
+    printed = rows("")
+    expect printed.map(row => row[17..18]).join("") == "rssssrssssrs"
+    expect printed.all(row => shares(row).sum() == 1_000_000)
+    expect printed[0][27..33] == "19.20s" and printed[11][27..33] == "20.38s"
+  })
+}
+
+test "every --fault is applied, even two in one cycle" with scenarios {
+  with_tool(() => {
+    printed = rows("--cycles 4 --drift 0 --fault 1=door --fault 3=spikes --fault 3=leak")
+    expect printed.map(row => row.contains("rejected")) == [true, false, true, false]
+    expect printed[2].ends_with("the pressure wasn't steady during the run")
+  })
+}
+
 test "the time that a row moves the valve to is the next row's" with scenarios {
   with_tool(() => {
     printed = rows("--cycles 2 --backflush 24s --drift 0")
