@@ -1,6 +1,6 @@
 import ./gas { PerComponent, certificate }
 import ./instrument { Instrument }
-import ./integrator { Peak }
+import ./integrator { Area, Peak }
 import ./simulator { Fault, Simulator }
 
 const field_gas = Composition.of([700, 15_000, 920_000, 8000, 40_000, 11_000, 2000, 2200, 600, 500])
@@ -271,4 +271,39 @@ test "a sample is measured by the latest reference run" {
   for edit peak in sample.peaks { peak.area = peak.area * 11 / 10 }
   expect analyzer.analyze_reference(reference) == certificate
   expect analyzer.analyze_sample(sample) == field_gas
+}
+
+// The integrator gives at most 32 peaks, and none before tick 120.
+type FoundTick = Int where 120 <= it <= 15_000
+type Strangers = List<(FoundTick, Area)> where it.size <= 22
+
+test "whatever other peaks come with a gas, it's measured truly or rejected" (
+  strangers: Strangers,
+) {
+  var analyzer = calibrated()
+  stream = each(Stream.all)
+  var found = analyzer.peaks_of(certificate)
+  for (tick, area) in strangers {
+    // A compound that arrives on a component's very tick would be part of its peak.
+    if found.peaks.all(peak => peak.tick != tick) { found.peaks.push(Peak { tick, area }) }
+  }
+
+  found.peaks.sort_by(peak => peak.tick)
+  if stream is :reference { analyzer.samples_left = 0 }
+  measured = match stream {
+    :reference => analyzer.analyze_reference(found)
+    :sample => analyzer.analyze_sample(found)
+  } catch _ {
+    return
+  }
+
+  expect measured == certificate
+}
+
+test "32 peaks of the largest area don't overflow" {
+  var analyzer = calibrated()
+  peaks = List.filled_by(32, at => Peak { tick: 2500 + at, area: 15_000 * 16_777_215 })
+  expect analyzer.analyze_sample(Chromatogram { peaks, is_cut_off: false }) fails :unidentified(
+    968_750
+  )
 }
