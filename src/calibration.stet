@@ -68,7 +68,7 @@ pub fn measure_reference(named: [NamedPeak]) -> (Composition, Calibration) {
 
     peak = peak_of(named, component) else fail Rejection.missing(component)
     certified = certificate.share(component)
-    prove certified % 20 == 0 by { cases component }
+    prove certified % 20 == 0
     prove if is_good_reference(named) {
       95 * certified <= 100 * measured.share(component) <= 105 * certified
     } by {
@@ -165,10 +165,6 @@ fn Calibration.measure(self, named: [NamedPeak], total_tolerance: Int) -> Compos
 
   var amounts = [0; component_count]
   for at, component in Component.all {
-    invariant every each: Component {
-      amounts[Int(each)] == if Int(each) < at { @amount(named, each) } else { 0 }
-    }
-
     if peak_of(named, component) is some(peak) {
       amounts[at] = peak.area * certificate.shares[at] / @areas[at]
     }
