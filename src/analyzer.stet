@@ -34,6 +34,9 @@ pub type Analyzer {
   }
 
 pub fn Analyzer.new(backflush_tick: BackflushTick, samples_per_reference: SampleCount) -> Analyzer {
+  // The first cycle is of reference gas, so no sample is measured by the factory's figures.
+  claim result.samples_left == 0
+
   Analyzer { backflush_tick, samples_per_reference }
 }
 
@@ -91,44 +94,43 @@ pub fn Analyzer.run_cycle(edit self) -> Cycle {
     }
   }
 
-  // So that calibration is always from the last reference run that was published.
+  // The calibration is always from the last reference run that was published.
   claim if result.stream is :sample or result.outcome is :rejected(_) {
     @calibration == old @calibration
   }
 
-  // A sample that's within every limit is published.
+  // A sample that's within every limit is published. Past 2%, it brings the reference gas forward.
   claim every Sequencer.run(_, _) returned found {
     named = name_peaks(found.peaks, @calibration.ticks, result.backflush_tick)
+    is_near = has_methane_within(named, @calibration, percent: 2)
     if result.stream is :sample and not found.is_cut_off and is_good_sample(named, @calibration) {
       result.outcome is :published(_)
-        and @samples_left
-          == if has_methane_within(named, @calibration, percent: 2) {
-            old @samples_left - 1
-          } else {
-            0
-          }
+        and @samples_left == if is_near { old @samples_left - 1 } else { 0 }
     }
   }
 
-  // So is a reference run. If its peaks give a valve time, that's used even after a rejection.
+  // A reference run that's within every limit is published too, and starts the count of samples.
   claim every Sequencer.run(_, _) returned found {
     named = name_peaks(found.peaks, factory.ticks, result.backflush_tick)
-    if result.stream is :reference {
-      @backflush_tick
-          == (if can_time_valve(named) { right_tick(named) } else { old @backflush_tick })
-        and if not found.is_cut_off
-            and was_well_timed(named, result.backflush_tick)
-            and is_good_reference(named) {
-              result.outcome is :published(_)
-            }
+    is_good = was_well_timed(named, result.backflush_tick) and is_good_reference(named)
+    if result.stream is :reference and not found.is_cut_off and is_good {
+      result.outcome is :published(_)
     }
-  }
-
-  claim if result.stream is :reference and result.outcome is :published(_) {
-    @samples_left == old @samples_per_reference
   }
 
   claim @samples_per_reference == old @samples_per_reference
+  claim if result.stream is :reference and result.outcome is :published(_) {
+    @samples_left == @samples_per_reference
+  }
+
+  // If a reference run's peaks give a valve time, the valve moves there, even after a rejection.
+  claim every Sequencer.run(_, _) returned found {
+    named = name_peaks(found.peaks, factory.ticks, result.backflush_tick)
+    wanted = if can_time_valve(named) { right_tick(named) } else { result.backflush_tick }
+    if result.stream is :reference { @backflush_tick == wanted }
+  }
+
+  // A run that the sequencer rejects keeps its reason, and leaves the valve alone.
   claim every Sequencer.run(_, _) failed reason {
     result.outcome == :rejected(reason) and @backflush_tick == old @backflush_tick
   }

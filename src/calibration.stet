@@ -68,6 +68,8 @@ pub fn measure_reference(named: [NamedPeak]) -> (Composition, Calibration) {
 
     peak = peak_of(named, component) else fail Rejection.missing(component)
     certified = certificate.share(component)
+
+    // The limits are whole numbers, so a share that's within them is still so once it's rounded.
     prove certified % 20 == 0
     prove if is_good_reference(named) {
       95 * certified <= 100 * measured.share(component) <= 105 * certified
