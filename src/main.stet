@@ -65,7 +65,8 @@ fn run(options: Options) {
   }
 
   claim before Console.print(text) {
-    Analyzer.run_cycle never called or (last report.row returned row and row == text)
+    cycles = Analyzer.run_cycle.calls.size
+    cycles == 0 or (last report.row(number, _, _) returned row and number == cycles and row == text)
   }
 
   claim before report.row(number, _, cycle) {

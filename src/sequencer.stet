@@ -93,6 +93,8 @@ pub fn Sequencer.run(edit self, plan: Plan) -> Chromatogram {
     Instrument.inject.calls.size == 1 and (succeeds or fails Rejection.bad_signal(_))
   }
 
+  claim if fails Rejection.bad_signal(_) { Integrator.finish failed _ }
+
   Instrument.select(plan.stream)
   @wait_until_steady(if plan.clears_columns { settle_ticks + run_ticks } else { settle_ticks })
 
