@@ -5,6 +5,8 @@
   our choices, which README.md lists.
 - SPEC.md names no components. We measure the usual ten of natural gas, with hexane and all that's
   heavier flushed backward as one.
+- SPEC.md doesn't say how much of a heavy component may get into the slow column, and a band's tail
+  never quite ends. For rule 5, we count a thousandth of the hexane or the pentane.
 
 ## Rules that must always hold
 1. No sample is injected until the temperature and the pressure are steady.
@@ -32,4 +34,5 @@
 - Any run is rejected if the detector goes off its scale, gives over 32 peaks, or is still in a peak
   at the end.
 - A component with no peak is published as 0. Unidentified area within the limit is left out.
+- A percentage in a reason is rounded away from a good run, so it never reads as the limit itself.
 - `--backflush` is rounded down to a tick of 20 ms. A fault lasts for its one cycle.
