@@ -57,6 +57,14 @@ test "a fault in either gas rejects its cycle with the reason, and only that cyc
   })
 }
 
+test "interference rejects its cycle, even if it leaves no more than 32 peaks" with scenarios {
+  with_tool(() => {
+    printed =
+      rows("--cycles 20 --gas rich --drift -3 --samples 20 --seed 2158271 --fault 20=spikes")
+    expect printed[19][33..] == "  rejected: the detector picked up a spike"
+  })
+}
+
 test "README.md's example prints what it shows" with scenarios {
   with_tool(() => {
     result = run_command("--cycles 7 --backflush 24s --drift 3 --fault 5=contaminant")
