@@ -1,5 +1,5 @@
 import ./gas { PerComponent, certificate }
-import ./instrument { Instrument }
+import ./instrument { Instrument, Power, Readings }
 import ./integrator { Area, Peak }
 import ./simulator { Fault, Simulator }
 
@@ -192,6 +192,74 @@ test "the worst drift that a sample is published with does no harm" {
   }
 
   expect letters.starts_with("S") and letters.ends_with("s")
+}
+
+type RunTick = Int where 1 <= it <= 15_000
+type Offset = Int where -250 <= it <= 250
+type SpikeTicks = Int where 1 <= it <= 5
+type SpikeCounts = Int where -100_000 <= it <= 100_000
+
+// A simulated instrument, whose detector picks up one spike in a run. The run's first tick is 1.
+type Spiked { machine: Simulator, from: Int, ticks: Int, counts: Int, tick: Int? = none }
+
+Spiked is Instrument {
+  fn read(edit self) -> Readings {
+    readings = with Instrument = edit @machine { Instrument.read() }
+    tick = (@tick else return readings) + 1
+    @tick = tick
+    if not (@from <= tick < @from + @ticks) { return readings }
+    Readings { ..readings, detector: readings.detector + @counts }
+  }
+
+  fn inject(edit self) {
+    @tick = 0
+    with Instrument = edit @machine { Instrument.inject() }
+  }
+
+  fn heat(edit self, power: Power) {
+    with Instrument = edit @machine { Instrument.heat(power) }
+  }
+
+  fn select(edit self, stream: Stream) {
+    with Instrument = edit @machine { Instrument.select(stream) }
+  }
+
+  fn refill(edit self) {
+    with Instrument = edit @machine { Instrument.refill() }
+  }
+
+  fn backflush(edit self) {
+    with Instrument = edit @machine { Instrument.backflush() }
+  }
+
+  fn forward(edit self) {
+    with Instrument = edit @machine { Instrument.forward() }
+  }
+}
+
+test "wherever a spike falls, in either gas, every sample that's published is true" (
+  stream: Stream,
+  anywhere: RunTick,
+  offset: Offset,
+  ticks: SpikeTicks,
+  counts: SpikeCounts,
+) {
+  set_time_limit(120s)
+  var start = Rig()
+  expect start.letters([0.0]) == "R"
+  if stream is :reference { start.analyzer.samples_left = 0 }
+
+  // A spike does the most harm on a peak, so it's tried near each one.
+  for from in start.analyzer.calibration.ticks.map(tick => tick + offset) + [anywhere] {
+    var rig = copy start
+    var spiked = Spiked { machine: take rig.machine, from, ticks, counts }
+    cycle = with Instrument = edit spiked { rig.analyzer.run_cycle() }
+    rig.machine = take spiked.machine
+    :published(measured) = cycle.outcome else continue
+
+    // A spoiled reference run would show in the sample after it.
+    if stream is :sample { expect_close(measured, field_gas) } else { _ = rig.cycle() }
+  }
 }
 
 // The rest of these tests hand the analyzer exact peaks, to try its limits to the tick.
