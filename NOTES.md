@@ -23,16 +23,19 @@
 - After a rejection, the conditions have to hold for five more minutes, to clear the columns.
 - A cycle that's still unsteady after half an hour is rejected without an injection.
 - A reference run moves the valve, even if it's then rejected, so long as it was steady, its signal
-  was on scale with at most 32 peaks, and nitrogen to propane were found. The valve's range is 12 to
-  28 seconds, and a run that needs a time outside it is rejected and leaves the valve alone.
+  was on scale with at most 32 peaks and no spike, and nitrogen to propane were found. The valve's
+  range is 12 to 28 seconds, and a run that needs a time outside it is rejected and leaves the valve
+  alone.
 - A reference run is rejected if its valve was over 4% from the right time, if a share is missing or
   over 5% from the certificate, or if its amounts total over 20% from a full loop.
 - A reference row shows what the factory's responses measure, so it differs a little from the
   certificate. Samples are measured by the last reference run.
 - A sample is rejected if it has no methane peak, if that has moved by over 4% since the reference
   run, or if its amounts total over 3% from a full loop.
-- Any run is rejected if the detector goes off its scale, gives over 32 peaks, or is still in a peak
-  at the end.
+- Any run is rejected if the detector goes off its scale, gives over 32 peaks, picks up a spike, or
+  is still in a peak at the end. The reason that's printed is the first of those that applies.
+- A spike is a jump that's sharper than any peak: five readings in a row whose fourth difference is
+  over 1,200 counts. One reading that stands out by 300 is enough, and so is a step of 600.
 - A component with no peak is published as 0. Unidentified area within the limit is left out.
 - A percentage in a reason is rounded away from a good run, so it never reads as the limit itself.
 - `--backflush` is rounded down to a tick of 20 ms. A fault lasts for its one cycle.

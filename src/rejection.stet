@@ -9,6 +9,7 @@ pub type Rejection =
   | never_steady(Condition)
   | disturbed(Condition)
   | bad_signal(Flaw)
+  | spike
   | cut_off
   | missing(Component)
   | unidentified(parts: Int)  // per million of the whole area

@@ -42,6 +42,7 @@ fn explain(reason: Rejection) -> Text {
     :disturbed(condition) => "the {condition.name} wasn't steady during the run"
     :bad_signal(:off_scale) => "the detector went off its scale"
     :bad_signal(:too_many_peaks) => "the detector gave more than {max_peaks} peaks"
+    :spike => "the detector picked up a spike"
     :cut_off => "a peak was still arriving when the run ended"
     :missing(component) => "no {component.formula} peak was found"
     // These round away from a good run, so that a share that's past a limit never reads as the

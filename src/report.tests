@@ -26,6 +26,7 @@ test explain {
   :disturbed(:temperature)     => "the temperature wasn't steady during the run"
   :bad_signal(:off_scale)      => "the detector went off its scale"
   :bad_signal(:too_many_peaks) => "the detector gave more than 32 peaks"
+  :spike                       => "the detector picked up a spike"
   :cut_off                     => "a peak was still arriving when the run ended"
   :missing(:carbon_dioxide)    => "no CO2 peak was found"
   :unidentified(1_000_000)     => "100.00% of the area is unidentified"

@@ -5,6 +5,7 @@ import ./instrument {
 import ./integrator { Chromatogram, Integrator, is_on_scale }
 import ./oven { Thermostat }
 import ./rejection { Condition, Rejection }
+import ./spikes { SpikeWatch }
 
 const millidegree_tolerance = 100
 const pascal_tolerance = 2000
@@ -90,7 +91,8 @@ pub fn Sequencer.run(edit self, plan: Plan) -> Chromatogram {
 
   // A steady instrument gets its sample, and only a flaw in the signal can then reject the run.
   claim if every Instrument.read() returned readings { is_steady(readings) } {
-    Instrument.inject.calls.size == 1 and (succeeds or fails Rejection.bad_signal(_))
+    Instrument.inject.calls.size == 1
+      and (succeeds or fails Rejection.bad_signal(_) or fails Rejection.spike)
   }
 
   claim if fails Rejection.bad_signal(_) { Integrator.finish failed _ }
@@ -99,17 +101,21 @@ pub fn Sequencer.run(edit self, plan: Plan) -> Chromatogram {
   @wait_until_steady(if plan.clears_columns { settle_ticks + run_ticks } else { settle_ticks })
 
   // Once a sample is in, the valves go through their whole sequence, whatever else goes wrong.
-  var integrator = Integrator(), upset: Condition? = none
+  var integrator = Integrator(), watch = SpikeWatch(), upset: Condition? = none
   Instrument.inject()
-  @record(refill_tick, edit integrator, edit upset)
+  @record(refill_tick, edit integrator, edit watch, edit upset)
   Instrument.refill()
-  @record(plan.backflush_tick - refill_tick, edit integrator, edit upset)
+  @record(plan.backflush_tick - refill_tick, edit integrator, edit watch, edit upset)
   Instrument.backflush()
-  @record(run_ticks - plan.backflush_tick, edit integrator, edit upset)
+  @record(run_ticks - plan.backflush_tick, edit integrator, edit watch, edit upset)
   Instrument.forward()
 
   if upset is some(condition) { fail Rejection.disturbed(condition) }
-  integrator.finish() catch flaw { fail Rejection.bad_signal(flaw) }
+  found = integrator.finish() catch flaw { fail Rejection.bad_signal(flaw) }
+
+  // This comes last, since a peak that's clipped by the end of the scale has sharp corners too.
+  if watch.saw_spike { fail Rejection.spike }
+  found
 }
 
 inline fn unsteady_condition(readings: Readings) -> Condition? {
@@ -145,8 +151,14 @@ fn Sequencer.wait_until_steady(edit self, needed: Int) {
   }
 }
 
-// Integrates the next readings, and notes the first condition that isn't steady.
-fn Sequencer.record(edit self, ticks: Int, edit integrator: Integrator, edit upset: Condition?) {
+// Integrates the next readings, and notes any spike and the first condition that isn't steady.
+fn Sequencer.record(
+  edit self,
+  ticks: Int,
+  edit integrator: Integrator,
+  edit watch: SpikeWatch,
+  edit upset: Condition?,
+) {
   require ticks >= 0
 
   claim Instrument.read.calls.size == ticks and Integrator.push.calls.size == ticks
@@ -160,6 +172,7 @@ fn Sequencer.record(edit self, ticks: Int, edit integrator: Integrator, edit ups
 
     readings = @tick()
     integrator.push(readings.detector)
+    watch.push(readings.detector)
     if upset is none { upset = unsteady_condition(readings) }
   }
 }

@@ -92,7 +92,11 @@ test "one unsteady reading rejects a run, but the valves still finish" {
 test "a run is rejected for the first condition that was upset" {
   var bench = Bench { odd_from: 2000, odd_to: 2000, odd: unsteady(:pressure, 1) }
   var sequencer = Sequencer(), integrator = Integrator(), upset: Condition? = :temperature
-  with Instrument = edit bench { sequencer.record(3000, edit integrator, edit upset) }
+  var watch = SpikeWatch()
+  with Instrument = edit bench {
+    sequencer.record(3000, edit integrator, edit watch, edit upset)
+  }
+
   expect upset == :temperature
 }
 
@@ -105,6 +109,28 @@ test "a flaw in the signal rejects a run" {
   }
 
   expect bench.run() fails :bad_signal(:off_scale)
+}
+
+test "a spike at any stage of a run rejects it, but the valves still finish" {
+  tick = each(1501, 1750, 1751, 2500, 2501, 16_500)
+  var bench = Bench {
+    odd_from: tick,
+    odd_to: tick,
+    odd: Readings { ..steady_readings, detector: 102_000 },
+  }
+
+  expect bench.run() fails :spike
+  expect bench.log == usual_log
+}
+
+test "a spike before the injection does no harm" {
+  var bench = Bench {
+    odd_from: 1500,
+    odd_to: 1500,
+    odd: Readings { ..steady_readings, detector: 150_000 },
+  }
+
+  expect bench.run().peaks.is_empty()
 }
 
 test "from a cold start, the simulated reference gas gives its ten peaks" {
