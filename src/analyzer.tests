@@ -123,6 +123,11 @@ test "columns so slow that pentane doesn't finish are rejected" {
   expect rig.cycle(0.4).outcome == :rejected(:cut_off)
 }
 
+test "columns too fast for the valve say so, even if nitrogen arrives before it switches" {
+  var rig = Rig(backflush_tick: 1400)
+  expect rig.cycle(-0.4).outcome is :rejected(:valve_out_of_range(_))
+}
+
 type Event = calm | fault(Fault) | two_faults(Fault, Fault) | jump(Percent) | creep(Bool)
 
 // `Rig.cycle` checks that whatever is published is true.

@@ -80,7 +80,12 @@ pub inline fn Columns.signal(self) -> F64 {
 pub fn Columns.inject(edit self, gas: Composition, size: F64) {
   if @is_reversed { panic("a sample was injected against the backflush") }
   if @puff is not none { panic("the last sample was never flushed backward") }
-  @puff = Puff { gas, size, injected_at: @clock }
+  puff = Puff { gas, size, injected_at: @clock }
+  @puff = puff
+
+  // Nitrogen leaves the short column before any valve switches. It can't wait for the backflush
+  // like the rest, since on the fastest columns it's already at the detector by then.
+  @pass_on(puff, :nitrogen, share: 1.0)
 }
 
 // Adds about 1% of a compound that arrives between ethane and propane.
@@ -93,15 +98,13 @@ pub fn Columns.backflush(edit self) {
   @is_reversed = true
   puff = @puff.take() else return
   elapsed = @clock - puff.injected_at
-  gain = puff.size * (1.0 + @drift / 4.0)  // Older columns also leave gas in the detector longer.
   var flushed_area = 0.0
   for component in Component.all {
-    Physics { short_seconds, total_seconds, aging, area_per_part } = physics(component)
-    stretch = 1.0 + @drift * aging
-    passed = normal_share_below((elapsed / (short_seconds * stretch) - 1.0) / short_spread)
-    area = F64(puff.gas.share(component)) * area_per_part * gain
-    @send(puff.injected_at, total_seconds * stretch, area * passed)
-    flushed_area += area * (1.0 - passed)
+    if component is :nitrogen { continue }
+    short_seconds = physics(component).short_seconds * @stretch(component)
+    passed = normal_share_below((elapsed / short_seconds - 1.0) / short_spread)
+    @pass_on(puff, component, passed)
+    flushed_area += @area(puff, component) * (1.0 - passed)
     if component is :heavies { @heavies_leaked = passed }
     if component is :pentane { @pentane_lost = 1.0 - passed }
   }
@@ -112,6 +115,19 @@ pub fn Columns.backflush(edit self) {
 pub fn Columns.forward(edit self) { @is_reversed = false }
 
 fn normal_share_below(deviations: F64) -> F64 { 0.5 * (-deviations / F64(2).sqrt()).erfc() }
+
+fn Columns.stretch(self, component: Component) -> F64 { 1.0 + @drift * physics(component).aging }
+
+fn Columns.area(self, puff: Puff, component: Component) -> F64 {
+  gain = puff.size * (1.0 + @drift / 4.0)  // Older columns also leave gas in the detector longer.
+  F64(puff.gas.share(component)) * physics(component).area_per_part * gain
+}
+
+// Sends a share of a component on through the slow column.
+fn Columns.pass_on(edit self, puff: Puff, component: Component, share: F64) {
+  seconds = physics(component).total_seconds * @stretch(component)
+  @send(puff.injected_at, seconds, @area(puff, component) * share)
+}
 
 fn Columns.send(edit self, injected_at: F64, seconds: F64, area: F64) {
   width = 0.25 + 0.008 * seconds
