@@ -46,6 +46,53 @@ spec fn has_stayed_on_scale() -> Bool {
   every Instrument.read() returned readings { is_on_scale(readings.detector) }
 }
 
+spec fn detector_at(at: Int) -> Int { Instrument.read.calls[at].result?.detector else 0 }
+
+// Whether five readings in a row have a fourth difference of at most 1,200 counts.
+spec fn is_smooth(a: Int, b: Int, c: Int, d: Int, e: Int) -> Bool {
+  -1200 <= a - 4 * b + 6 * c - 4 * d + e <= 1200
+}
+
+// Whether there's no spike in so many of the latest readings.
+spec fn has_been_smooth(ticks: Int) -> Bool {
+  size = Instrument.read.calls.size
+  size >= ticks and every at in size - ticks + 4..size {
+    is_smooth(
+      detector_at(at - 4),
+      detector_at(at - 3),
+      detector_at(at - 2),
+      detector_at(at - 1),
+      detector_at(at),
+    )
+  }
+}
+
+// A spike can span two stages of a run, so this counts back into the readings that a watch holds.
+spec fn detector_after(watch: SpikeWatch, at: Int) -> Int {
+  if at < 0 { watch.latest[at + 4] } else { detector_at(at) }
+}
+
+// Whether `now` is the watch that `start` becomes after so many of the readings.
+spec fn has_watched(start: SpikeWatch, now: SpikeWatch, ticks: Int) -> Bool {
+  is_clean = every at in 0..ticks {
+    start.count + at < 4
+      or is_smooth(
+        detector_after(start, at - 4),
+        detector_after(start, at - 3),
+        detector_after(start, at - 2),
+        detector_after(start, at - 1),
+        detector_at(at),
+      )
+  }
+
+  now.count == start.count + ticks
+    and now.latest[0] == detector_after(start, ticks - 4)
+    and now.latest[1] == detector_after(start, ticks - 3)
+    and now.latest[2] == detector_after(start, ticks - 2)
+    and now.latest[3] == detector_after(start, ticks - 1)
+    and now.saw_spike == (start.saw_spike or not is_clean)
+}
+
 // Returns the run's peaks, or fails with a Rejection.
 pub fn Sequencer.run(edit self, plan: Plan) -> Chromatogram {
   // No sample is injected unless every reading of the last 30 seconds was steady.
@@ -96,6 +143,12 @@ pub fn Sequencer.run(edit self, plan: Plan) -> Chromatogram {
   }
 
   claim if fails Rejection.bad_signal(_) { Integrator.finish failed _ }
+
+  // A spike rejects the run, and a run without one is never said to have had one.
+  claim if succeeds { has_been_smooth(ticks: 15_000) }
+  claim if fails Rejection.spike {
+    Instrument.inject called and not has_been_smooth(ticks: 15_000)
+  }
 
   Instrument.select(plan.stream)
   @wait_until_steady(if plan.clears_columns { settle_ticks + run_ticks } else { settle_ticks })
@@ -164,11 +217,15 @@ fn Sequencer.record(
   claim Instrument.read.calls.size == ticks and Integrator.push.calls.size == ticks
   claim integrator.went_off_scale()
     == (old integrator.went_off_scale() or not has_stayed_on_scale())
+  claim has_watched(old watch, watch, ticks)
   claim (upset is none)
     == (old upset is none and every at in 0..ticks { is_steady(Instrument.read.calls[at].result) })
 
   for tick in 0..ticks {
     invariant Instrument.read.calls.size == tick and Integrator.push.calls.size == tick
+    invariant has_watched(old watch, watch, tick)
+    invariant (upset is none)
+      == (old upset is none and every at in 0..tick { is_steady(Instrument.read.calls[at].result) })
 
     readings = @tick()
     integrator.push(readings.detector)

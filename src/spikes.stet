@@ -9,8 +9,8 @@ const max_fourth_difference = 1200
 
 // The four latest readings, with the oldest first, and what has been seen since the first.
 pub type SpikeWatch {
-  latest: [Counts; 4] = [0; 4],
-  count: Int = 0,
+  pub readonly latest: [Counts; 4] = [0; 4],
+  pub readonly count: Int = 0,
   pub readonly saw_spike: Bool = false,
 }
 
