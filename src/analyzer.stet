@@ -36,6 +36,8 @@ pub type Analyzer {
 pub fn Analyzer.new(backflush_tick: BackflushTick, samples_per_reference: SampleCount) -> Analyzer {
   // The first cycle is of reference gas, so no sample is measured by the factory's figures.
   claim result.samples_left == 0
+  claim result.backflush_tick == backflush_tick
+  claim result.samples_per_reference == samples_per_reference
 
   Analyzer { backflush_tick, samples_per_reference }
 }

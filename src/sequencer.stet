@@ -105,6 +105,10 @@ pub fn Sequencer.run(edit self, plan: Plan) -> Chromatogram {
   claim Instrument.select called
   claim before Instrument.select(stream) { stream == plan.stream and Instrument.read never called }
 
+  // The sample valve goes back five seconds after an injection, or the next gas couldn't get in.
+  claim Instrument.refill.calls.size == Instrument.inject.calls.size
+  claim after Instrument.refill() returned _ { Instrument.read.calls.size == 14_750 }
+
   // The sample is never left to go down the slow column, even if the run is rejected.
   claim Instrument.inject.calls.size <= 1
   claim Instrument.backflush.calls.size == Instrument.inject.calls.size
@@ -154,13 +158,17 @@ pub fn Sequencer.run(edit self, plan: Plan) -> Chromatogram {
   @wait_until_steady(if plan.clears_columns { settle_ticks + run_ticks } else { settle_ticks })
 
   // Once a sample is in, the valves go through their whole sequence, whatever else goes wrong.
+  // The proof about spikes goes a stage at a time, which is ten times quicker than all at once.
   var integrator = Integrator(), watch = SpikeWatch(), upset: Condition? = none
   Instrument.inject()
   @record(refill_tick, edit integrator, edit watch, edit upset)
+  prove watch.saw_spike == not has_been_smooth(refill_tick)
   Instrument.refill()
   @record(plan.backflush_tick - refill_tick, edit integrator, edit watch, edit upset)
+  prove watch.saw_spike == not has_been_smooth(plan.backflush_tick)
   Instrument.backflush()
   @record(run_ticks - plan.backflush_tick, edit integrator, edit watch, edit upset)
+  prove watch.saw_spike == not has_been_smooth(run_ticks)
   Instrument.forward()
 
   if upset is some(condition) { fail Rejection.disturbed(condition) }
