@@ -6,7 +6,19 @@
 - SPEC.md names no components. We measure the usual ten of natural gas, with hexane and all that's
   heavier flushed backward as one.
 - SPEC.md doesn't say how much of a heavy component may get into the slow column, and a band's tail
-  never quite ends. For rule 5, we count a thousandth of the hexane or the pentane.
+  never quite ends. For rule 5, we count a thousandth of the hexane or the pentane. The 4% limit on
+  a sample has no room to spare: a jump from a drift of -37.3% to -41.2%, just past the command's
+  range, is published with 1.002 thousandths. Should it be 3%, at the cost of more rejections?
+- Should a sample's other peaks be held to that limit too? Only methane's time is, since a sample
+  may have nothing else. If methane stays put while each later peak is 2% later than the last, a
+  sample is published with its pentane 14% late. The simulated columns don't age that way.
+- Should the backflush valve report its position? If it sticks, hexane goes down the slow column and
+  arrives after the run, so samples are published with a C6+ of 0 until the next reference run.
+  That breaks rule 5, and looks just like lean gas. No simulated fault does it.
+- Should a small unidentified peak near a component's time reject the run? In pipeline gas, all of
+  C6+ or of a butane or a pentane is about 0.5% of the area or less, so it can go unnamed and be
+  published as 0. An unknown compound just ahead of isopentane does that to pentane, by moving its
+  window. We only apply the limit on area. The simulated contaminant is far from every component.
 
 ## Rules that must always hold
 1. No sample is injected until the temperature and the pressure are steady.
@@ -35,7 +47,7 @@
 - Any run is rejected if the detector goes off its scale, gives over 32 peaks, picks up a spike, or
   is still in a peak at the end. The reason that's printed is the first of those that applies.
 - A spike is a jump that's sharper than any peak: five readings in a row whose fourth difference is
-  over 1,200 counts. One reading that stands out by 300 is enough, and so is a step of 600.
+  over 1,200 counts. One reading that stands out by about 300 is enough, or a step of about 600.
 - A component with no peak is published as 0. Unidentified area within the limit is left out.
 - A percentage in a reason is rounded away from a good run, so it never reads as the limit itself.
 - `--backflush` is rounded down to a tick of 20 ms. A fault lasts for its one cycle.

@@ -350,7 +350,7 @@ test "a sample is measured by the latest reference run" {
 type FoundTick = Int where 120 <= it <= 15_000
 type Strangers = List<(FoundTick, Area)> where it.size <= 22
 
-test "whatever other peaks come with a gas, it's measured truly or rejected" (
+test "a gas whose own peaks are right on time is measured truly or rejected, whatever else comes" (
   strangers: Strangers,
 ) {
   var analyzer = calibrated()
