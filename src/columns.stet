@@ -48,7 +48,7 @@ pub type Columns {
   pub drift: F64 = 0.0,
   clock: F64 = 0.0,
   puff: Puff? = none,  // what has been injected, until the backflush divides it
-  is_reversed: Bool = false,
+  pub readonly is_reversed: Bool = false,
   bands: List<Band> = [],  // by their start
 
   // What the latest backflush got wrong, as shares of the heavies and of the pentane.

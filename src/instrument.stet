@@ -19,7 +19,11 @@ pub type Power = Int where 0 <= it <= full_power
 pub const oven_millidegrees = 80_000
 pub const carrier_pascals = 400_000
 
-pub data Readings { millidegrees: i32, pascals: i32, detector: Counts }
+// Where the backflush valve says that it is. A healthy one reports its new position from the first
+// reading after it's switched.
+pub type ValvePosition = forward | backward
+
+pub data Readings { millidegrees: i32, pascals: i32, detector: Counts, valve: ValvePosition }
 
 // Where the gas in the sample loop comes from.
 pub type Stream = sample | reference

@@ -1,13 +1,19 @@
-import ./instrument { Power }
+import ./instrument { Power, ValvePosition }
 import ./simulator { Simulator }
 
-const steady_readings = Readings { millidegrees: 80_000, pascals: 400_000, detector: 100_000 }
+const steady_readings = Readings {
+  millidegrees: 80_000,
+  pascals: 400_000,
+  detector: 100_000,
+  valve: :forward,
+}
 
 // An instrument that's steady except on some ticks, and that logs its valves. The first tick is 1.
 type Bench {
   odd_from: Int = 0,
   odd_to: Int = 0,
   odd: Readings = steady_readings,
+  valve: ValvePosition = :forward,
   ticks: Int = 0,
   heatings: Int = 0,
   log: List<Text> = [],
@@ -16,15 +22,24 @@ type Bench {
 Bench is Instrument {
   fn read(edit self) -> Readings {
     @ticks += 1
-    if @odd_from <= @ticks <= @odd_to { @odd } else { steady_readings }
+    readings = if @odd_from <= @ticks <= @odd_to { @odd } else { steady_readings }
+    Readings { ..readings, valve: @valve }
   }
 
   fn heat(edit self, _power: Power) { @heatings += 1 }
   fn select(edit self, stream: Stream) { @log.push("{@ticks} {stream.name}") }
   fn inject(edit self) { @log.push("{@ticks} inject") }
   fn refill(edit self) { @log.push("{@ticks} refill") }
-  fn backflush(edit self) { @log.push("{@ticks} backflush") }
-  fn forward(edit self) { @log.push("{@ticks} forward") }
+
+  fn backflush(edit self) {
+    @valve = :backward
+    @log.push("{@ticks} backflush")
+  }
+
+  fn forward(edit self) {
+    @valve = :forward
+    @log.push("{@ticks} forward")
+  }
 }
 
 fn Bench.run(edit self, clears_columns: Bool = false) -> Chromatogram {
@@ -51,6 +66,7 @@ test "readings at the limits are steady, and the valves switch on their ticks" {
     millidegrees: each(79_900, 80_100),
     pascals: each(398_000, 402_000),
     detector: 9,
+    valve: :forward,
   }
 
   var bench = Bench { odd_from: 1, odd_to: 20_000, odd }

@@ -108,6 +108,7 @@ pub Simulator is Instrument {
       millidegrees: digitize(@degrees * 1000.0 + 20.0 * noise(word, 0)),
       pascals: digitize(@pascals + 200.0 * noise(word, 1)),
       detector: signal.to_int_clamped(0, full_scale),
+      valve: if @columns.is_reversed { :backward } else { :forward },
     }
   }
 
