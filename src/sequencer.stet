@@ -159,23 +159,23 @@ pub fn Sequencer.run(edit self, plan: Plan) -> Chromatogram {
 
   // Once a sample is in, the valves go through their whole sequence, whatever else goes wrong.
   // The proof about spikes goes a stage at a time, which is ten times quicker than all at once.
-  var integrator = Integrator(), watch = SpikeWatch(), upset: Condition? = none
+  var recording = Recording {}
   Instrument.inject()
-  @record(refill_tick, edit integrator, edit watch, edit upset)
-  prove watch.saw_spike == not has_been_smooth(refill_tick)
+  @record(refill_tick, edit recording)
+  prove recording.watch.saw_spike == not has_been_smooth(refill_tick)
   Instrument.refill()
-  @record(plan.backflush_tick - refill_tick, edit integrator, edit watch, edit upset)
-  prove watch.saw_spike == not has_been_smooth(plan.backflush_tick)
+  @record(plan.backflush_tick - refill_tick, edit recording)
+  prove recording.watch.saw_spike == not has_been_smooth(plan.backflush_tick)
   Instrument.backflush()
-  @record(run_ticks - plan.backflush_tick, edit integrator, edit watch, edit upset)
-  prove watch.saw_spike == not has_been_smooth(run_ticks)
+  @record(run_ticks - plan.backflush_tick, edit recording)
+  prove recording.watch.saw_spike == not has_been_smooth(run_ticks)
   Instrument.forward()
 
-  if upset is some(condition) { fail Rejection.disturbed(condition) }
-  found = integrator.finish() catch flaw { fail Rejection.bad_signal(flaw) }
+  if recording.upset is some(condition) { fail Rejection.disturbed(condition) }
+  found = recording.integrator.finish() catch flaw { fail Rejection.bad_signal(flaw) }
 
   // This comes last, since a peak that's clipped by the end of the scale has sharp corners too.
-  if watch.saw_spike { fail Rejection.spike }
+  if recording.watch.saw_spike { fail Rejection.spike }
   found
 }
 
@@ -212,32 +212,35 @@ fn Sequencer.wait_until_steady(edit self, needed: Int) {
   }
 }
 
-// Integrates the next readings, and notes any spike and the first condition that isn't steady.
-fn Sequencer.record(
-  edit self,
-  ticks: Int,
-  edit integrator: Integrator,
-  edit watch: SpikeWatch,
-  edit upset: Condition?,
-) {
+// What a run's readings have shown so far.
+type Recording {
+  integrator: Integrator = Integrator(),
+  watch: SpikeWatch = SpikeWatch(),
+  upset: Condition? = none,  // the first that wasn't steady
+}
+
+// Adds the next readings to a recording.
+fn Sequencer.record(edit self, ticks: Int, edit recording: Recording) {
   require ticks >= 0
 
   claim Instrument.read.calls.size == ticks and Integrator.push.calls.size == ticks
-  claim integrator.went_off_scale()
-    == (old integrator.went_off_scale() or not has_stayed_on_scale())
-  claim has_watched(old watch, watch, ticks)
-  claim (upset is none)
-    == (old upset is none and every at in 0..ticks { is_steady(Instrument.read.calls[at].result) })
+  claim recording.integrator.went_off_scale()
+    == (old recording.integrator.went_off_scale() or not has_stayed_on_scale())
+  claim has_watched(old recording.watch, recording.watch, ticks)
+  claim (recording.upset is none)
+    == (old recording.upset is none
+      and every at in 0..ticks { is_steady(Instrument.read.calls[at].result) })
 
   for tick in 0..ticks {
     invariant Instrument.read.calls.size == tick and Integrator.push.calls.size == tick
-    invariant has_watched(old watch, watch, tick)
-    invariant (upset is none)
-      == (old upset is none and every at in 0..tick { is_steady(Instrument.read.calls[at].result) })
+    invariant has_watched(old recording.watch, recording.watch, tick)
+    invariant (recording.upset is none)
+      == (old recording.upset is none
+        and every at in 0..tick { is_steady(Instrument.read.calls[at].result) })
 
     readings = @tick()
-    integrator.push(readings.detector)
-    watch.push(readings.detector)
-    if upset is none { upset = unsteady_condition(readings) }
+    recording.integrator.push(readings.detector)
+    recording.watch.push(readings.detector)
+    if recording.upset is none { recording.upset = unsteady_condition(readings) }
   }
 }

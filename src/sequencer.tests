@@ -107,13 +107,10 @@ test "one unsteady reading rejects a run, but the valves still finish" {
 
 test "a run is rejected for the first condition that was upset" {
   var bench = Bench { odd_from: 2000, odd_to: 2000, odd: unsteady(:pressure, 1) }
-  var sequencer = Sequencer(), integrator = Integrator(), upset: Condition? = :temperature
-  var watch = SpikeWatch()
-  with Instrument = edit bench {
-    sequencer.record(3000, edit integrator, edit watch, edit upset)
-  }
+  var sequencer = Sequencer(), recording = Recording { upset: :temperature }
+  with Instrument = edit bench { sequencer.record(3000, edit recording) }
 
-  expect upset == :temperature
+  expect recording.upset == :temperature
 }
 
 test "a flaw in the signal rejects a run" {
