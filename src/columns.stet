@@ -112,6 +112,17 @@ pub fn Columns.backflush(edit self) {
   @send(puff.injected_at, elapsed * (1.0 + return_share), flushed_area)
 }
 
+// The valve stays forward when it should have switched, so all of the gas goes on.
+pub fn Columns.miss_backflush(edit self) {
+  puff = @puff.take() else return
+  for component in Component.all {
+    if component is not :nitrogen { @pass_on(puff, component, share: 1.0) }
+  }
+
+  @heavies_leaked = 1.0
+  @pentane_lost = 0.0
+}
+
 pub fn Columns.forward(edit self) { @is_reversed = false }
 
 fn normal_share_below(deviations: F64) -> F64 { 0.5 * (-deviations / F64(2).sqrt()).erfc() }

@@ -65,6 +65,16 @@ test "interference rejects its cycle, even if it leaves no more than 32 peaks" w
   })
 }
 
+test "a sample whose valve stuck is rejected, and doesn't pass for leaner gas" with scenarios {
+  with_tool(() => {
+    expect rows("--cycles 3 --gas rich --drift 0 --fault 3=valve") == [
+      "    1   0:17:36  reference 19.20s    984  24785 896511  10149  49418  10159   2953   3044    982   1015",
+      "    2   0:23:06  sample    19.32s   5996   9001 759972  20002 110012  54999  10001  19006   5002   6009",
+      "    3   0:28:36  sample    19.32s  rejected: the backflush valve was out of position",
+    ]
+  })
+}
+
 test "README.md's example prints what it shows" with scenarios {
   with_tool(() => {
     result = run_command("--cycles 7 --backflush 24s --drift 3 --fault 5=contaminant")

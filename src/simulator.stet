@@ -32,6 +32,7 @@ pub type Fault =
   | contaminant  // The gas holds a compound that the analyzer doesn't know.
   | blockage     // The sample loop only partly fills.
   | spikes       // The detector picks up interference.
+  | valve        // The backflush valve sticks, and stays forward.
 
 // What the faults have changed, in the form that each tick needs.
 type Health {
@@ -133,6 +134,10 @@ pub Simulator is Instrument {
   }
 
   fn refill(edit self) { @filling_since = @filling_since else @ticks }
-  fn backflush(edit self) { @columns.backflush() }
+
+  fn backflush(edit self) {
+    if @faults.has(:valve) { @columns.miss_backflush() } else { @columns.backflush() }
+  }
+
   fn forward(edit self) { @columns.forward() }
 }
