@@ -8,7 +8,7 @@ import ./instrument { Instrument, Stream }
 import ./matching { NamedPeak, is_in_order, name_peaks, peak_of }
 import ./integrator { Chromatogram }
 import ./rejection { Rejection }
-import ./sequencer { BackflushTick, Plan, Sequencer, has_been_steady }
+import ./sequencer { BackflushTick, Plan, Sequencer, has_been_steady, has_kept_position }
 import ./valve_timing {
   can_time_valve, fit, is_within, pentane_times_valve, right_backflush_tick, right_tick,
 }
@@ -62,6 +62,16 @@ pub fn Analyzer.run_cycle(edit self) -> Cycle {
   claim @was_rejected == (result.outcome is :rejected(_))
   claim before Instrument.inject() {
     if old @was_rejected { has_been_steady(ticks: 16_500) }
+  }
+
+  // Nothing is published, and the valve's time isn't moved, unless the valve was where it should be
+  // in every reading of the run. A run in which it was is never said to have had it elsewhere.
+  claim if result.outcome is :published(_) or @backflush_tick != old @backflush_tick {
+    Instrument.inject called and has_kept_position(result.backflush_tick)
+  }
+
+  claim if result.outcome is :rejected(:valve_out_of_position) {
+    Instrument.inject called and not has_kept_position(result.backflush_tick)
   }
 
   // A composition is only published for an undisturbed run, whose peaks were named in order and

@@ -8,6 +8,7 @@ pub type Condition = temperature | pressure
 pub type Rejection =
   | never_steady(Condition)
   | disturbed(Condition)
+  | valve_out_of_position
   | bad_signal(Flaw)
   | spike
   | cut_off

@@ -40,6 +40,7 @@ fn explain(reason: Rejection) -> Text {
   match reason {
     :never_steady(condition) => "the {condition.name} didn't settle, so nothing was injected"
     :disturbed(condition) => "the {condition.name} wasn't steady during the run"
+    :valve_out_of_position => "the backflush valve was out of position"
     :bad_signal(:off_scale) => "the detector went off its scale"
     :bad_signal(:too_many_peaks) => "the detector gave more than {max_peaks} peaks"
     :spike => "the detector picked up a spike"

@@ -42,6 +42,16 @@ pub spec fn has_been_steady(ticks: Int) -> Bool {
   reads.size >= ticks and every at in reads.size - ticks..reads.size { is_steady(reads[at].result) }
 }
 
+// Whether, in a run that has just ended, the valve reported forward in every reading up to its
+// switching time, and backward in every one after.
+pub spec fn has_kept_position(backflush_tick: Int) -> Bool {
+  reads = Instrument.read.calls
+  start = reads.size - 15_000
+  start >= 0 and every at in start..reads.size {
+    reads[at].result?.valve == if at < start + backflush_tick { :forward } else { :backward }
+  }
+}
+
 spec fn has_stayed_on_scale() -> Bool {
   every Instrument.read() returned readings { is_on_scale(readings.detector) }
 }
@@ -125,6 +135,13 @@ pub fn Sequencer.run(edit self, plan: Plan) -> Chromatogram {
 
   // A run that isn't rejected was injected, and was steady from then to its end.
   claim if succeeds { Instrument.inject called and has_been_steady(ticks: 15_000) }
+
+  // A valve that's ever out of position rejects the run. That's the reason unless it was unsteady.
+  claim if succeeds { has_kept_position(plan.backflush_tick) }
+  claim (fails Rejection.valve_out_of_position)
+    == (Instrument.inject called
+      and has_been_steady(ticks: 15_000)
+      and not has_kept_position(plan.backflush_tick))
 
   // The integrator is given just the run's readings, and none of them was off the scale.
   claim before Integrator.push(_, reading) {

@@ -13,6 +13,8 @@ type Bench {
   odd_from: Int = 0,
   odd_to: Int = 0,
   odd: Readings = steady_readings,
+  wrong_from: Int = 0,  // The valve reports the position that it wasn't told to take.
+  wrong_to: Int = 0,
   valve: ValvePosition = :forward,
   ticks: Int = 0,
   heatings: Int = 0,
@@ -23,7 +25,8 @@ Bench is Instrument {
   fn read(edit self) -> Readings {
     @ticks += 1
     readings = if @odd_from <= @ticks <= @odd_to { @odd } else { steady_readings }
-    Readings { ..readings, valve: @valve }
+    other: ValvePosition = if @valve is :forward { :backward } else { :forward }
+    Readings { ..readings, valve: if @wrong_from <= @ticks <= @wrong_to { other } else { @valve } }
   }
 
   fn heat(edit self, _power: Power) { @heatings += 1 }
@@ -111,6 +114,22 @@ test "a run is rejected for the first condition that was upset" {
   with Instrument = edit bench { sequencer.record(3000, edit recording) }
 
   expect recording.upset == :temperature
+}
+
+type BenchTick = Int where 1 <= it <= 16_500
+
+test "a valve that's out of position in any part of a run rejects it, but the valves still finish" (
+  first: BenchTick,
+  second: BenchTick,
+) {
+  var bench = Bench { wrong_from: min(first, second), wrong_to: max(first, second) }
+  if bench.wrong_to <= 1500 {
+    expect bench.run().peaks.is_empty()
+  } else {
+    expect bench.run() fails :valve_out_of_position
+  }
+
+  expect bench.log == usual_log
 }
 
 test "a flaw in the signal rejects a run" {
