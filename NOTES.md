@@ -12,9 +12,6 @@
 - Should a sample's other peaks be held to that limit too? Only methane's time is, since a sample
   may have nothing else. If methane stays put while each later peak is 2% later than the last, a
   sample is published with its pentane 14% late. The simulated columns don't age that way.
-- Should the backflush valve report its position? If it sticks, hexane goes down the slow column and
-  arrives after the run, so samples are published with a C6+ of 0 until the next reference run.
-  That breaks rule 5, and looks just like lean gas. No simulated fault does it.
 - Should a small unidentified peak near a component's time reject the run? In pipeline gas, all of
   C6+ or of a butane or a pentane is about 0.5% of the area or less, so it can go unnamed and be
   published as 0. An unknown compound just ahead of isopentane does that to pentane, by moving its
@@ -28,16 +25,22 @@
 5. Every injection is flushed backward on time, and nothing is published from a run in which heavy
    components got into the slow column, or light ones were kept out of it.
 6. Each cycle prints one composition, or the reason that it was rejected.
+7. Nothing is published, and the valve's time isn't moved, by a run in which the backflush valve
+   ever reported the wrong position. No other run is given that reason.
 
 ## Other rules
 - The first cycle is of reference gas. So is the one after `--samples` samples, after any rejection,
   and after a sample whose methane has moved by over 2% since the reference run.
 - After a rejection, the conditions have to hold for five more minutes, to clear the columns.
 - A cycle that's still unsteady after half an hour is rejected without an injection.
-- A reference run moves the valve, even if it's then rejected, so long as it was steady, its signal
-  was on scale with at most 32 peaks and no spike, and nitrogen to propane were found. The valve's
-  range is 12 to 28 seconds, and a run that needs a time outside it is rejected and leaves the valve
-  alone.
+- The backflush valve has to report forward in every reading from the injection to its switching
+  time, and backward in every reading from then to the run's end, whatever the gas. Its position
+  before the injection isn't checked. Only unsteady temperature or pressure comes ahead of this
+  reason, and the run still lasts its five minutes.
+- A reference run moves the valve, even if it's then rejected, so long as it was steady, its valve
+  was in position, its signal was on scale with at most 32 peaks and no spike, and nitrogen to
+  propane were found. The valve's range is 12 to 28 seconds, and a run that needs a time outside it
+  is rejected and leaves the valve alone.
 - A reference run is rejected if its valve was over 4% from the right time, if a share is missing or
   over 5% from the certificate, or if its amounts total over 20% from a full loop.
 - A reference row shows what the factory's responses measure, so it differs a little from the
@@ -51,3 +54,5 @@
 - A component with no peak is published as 0. Unidentified area within the limit is left out.
 - A percentage in a reason is rounded away from a good run, so it never reads as the limit itself.
 - `--backflush` is rounded down to a tick of 20 ms. A fault lasts for its one cycle.
+- With the fault `valve`, the valve stays forward and reports so, and all of the gas goes down the
+  slow column. It changes nothing else, including the noise.

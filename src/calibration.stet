@@ -35,6 +35,7 @@ pub const factory = Calibration {
 pub fn Calibration.measure_sample(self, named: [NamedPeak]) -> Composition {
   claim succeeds == (not has_excessive_unidentified_area(named) and @fills_loop(named, percent: 3))
   claim if succeeds { @gives(named, result) }
+  claim never fails Rejection.valve_out_of_position
 
   @measure(named, sample_total_tolerance)
 }
@@ -51,6 +52,7 @@ pub fn measure_reference(named: [NamedPeak]) -> (Composition, Calibration) {
   }
 
   claim if is_good_reference(named) { succeeds }
+  claim never fails Rejection.valve_out_of_position
 
   measured = factory.measure(named, reference_total_tolerance)
   var ticks = [0; component_count], areas = [0; component_count]
@@ -158,6 +160,7 @@ fn Calibration.measure(self, named: [NamedPeak], total_tolerance: Int) -> Compos
     == (not has_excessive_unidentified_area(named)
       and (@total(named) - million).abs() <= total_tolerance)
   claim if succeeds { @gives(named, result) }
+  claim succeeds or fails Rejection.unidentified(_) or fails Rejection.wrong_total(_)
 
   whole = named.sum(each => Int(each.peak.area))
   unnamed = named.sum(each => if each.component is none { Int(each.peak.area) } else { 0 })

@@ -45,6 +45,7 @@ table Explained | fault: Fault | reason: Str {
   contaminant   | :contaminant | "% of the area is unidentified"
   blockage      | :blockage    | "% of a full loop"
   spikes        | :spikes      | "the detector gave more than 32 peaks"
+  valve         | :valve       | "the backflush valve was out of position"
 }
 
 test "a fault in either gas rejects its cycle with the reason, and only that cycle" with scenarios {
@@ -72,6 +73,41 @@ test "a sample whose valve stuck is rejected, and doesn't pass for leaner gas" w
       "    2   0:23:06  sample    19.32s   5996   9001 759972  20002 110012  54999  10001  19006   5002   6009",
       "    3   0:28:36  sample    19.32s  rejected: the backflush valve was out of position",
     ]
+  })
+}
+
+test "after a stuck valve, the columns are cleared and reference gas comes next" with scenarios {
+  with_tool(() => {
+    expect rows("--cycles 4 --gas rich --drift 2 --fault 2=valve") == [
+      "    1   0:17:36  reference 19.20s    984  24785 896511  10149  49418  10159   2953   3044    982   1015",
+      "    2   0:23:06  sample    19.32s  rejected: the backflush valve was out of position",
+      "    3   0:33:36  reference 19.32s    984  24784 896505  10149  49423  10159   2953   3043    983   1017",
+      "    4   0:39:06  sample    19.58s   5997   8999 760000  20000 110000  54997  10003  19006   4999   5999",
+    ]
+  })
+}
+
+test "a reference run whose valve stuck doesn't move the valve's time" with scenarios {
+  with_tool(() => {
+    expect rows("--cycles 4 --backflush 24s --drift 0 --fault 1=valve") == [
+      "    1   0:17:36  reference 24.00s  rejected: the backflush valve was out of position",
+      "    2   0:28:06  reference 24.00s  rejected: the valve was mistimed, and has been moved to 19.32s",
+      "    3   0:38:36  reference 19.32s    984  24785 896501  10152  49427  10158   2952   3043    982   1016",
+      "    4   0:44:06  sample    19.32s    699  14997 920011   7996  39998  11001   1999   2199    600    500",
+    ]
+  })
+}
+
+test "a stuck valve rejects gas with no hexane, and can come with other faults" with scenarios {
+  with_tool(() => {
+    expect rows(
+      "--cycles 3 --gas lean --drift 0 --fault 2=spikes --fault 2=valve --fault 3=valve --fault 3=door"
+    )
+      == [
+        "    1   0:17:36  reference 19.20s    984  24785 896511  10149  49418  10159   2953   3044    982   1015",
+        "    2   0:23:06  sample    19.32s  rejected: the backflush valve was out of position",
+        "    3   0:33:36  reference 19.32s  rejected: the temperature wasn't steady during the run",
+      ]
   })
 }
 

@@ -24,7 +24,7 @@ expect explain(:valve_out_of_range(576))
 test explain {
   :never_steady(:pressure)     => "the pressure didn't settle, so nothing was injected"
   :disturbed(:temperature)     => "the temperature wasn't steady during the run"
-  :valve_out_of_position => "the backflush valve was out of position"
+  :valve_out_of_position       => "the backflush valve was out of position"
   :bad_signal(:off_scale)      => "the detector went off its scale"
   :bad_signal(:too_many_peaks) => "the detector gave more than 32 peaks"
   :spike                       => "the detector picked up a spike"

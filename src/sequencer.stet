@@ -1,6 +1,7 @@
 // Takes the instrument through one run, a tick at a time: wait, inject, backflush and integrate.
 import ./instrument {
-  Instrument, Readings, Stream, carrier_pascals, oven_millidegrees, run_ticks, ticks_per_second,
+  Instrument, Readings, Stream, ValvePosition, carrier_pascals, oven_millidegrees, run_ticks,
+  ticks_per_second,
 }
 import ./integrator { Chromatogram, Integrator, is_on_scale }
 import ./oven { Thermostat }
@@ -157,10 +158,13 @@ pub fn Sequencer.run(edit self, plan: Plan) -> Chromatogram {
 
   claim if succeeds { last Integrator.finish returned found and found == result }
 
-  // A steady instrument gets its sample, and only a flaw in the signal can then reject the run.
+  // A steady instrument gets its sample, and only its valve or its signal can then reject the run.
   claim if every Instrument.read() returned readings { is_steady(readings) } {
     Instrument.inject.calls.size == 1
-      and (succeeds or fails Rejection.bad_signal(_) or fails Rejection.spike)
+      and (succeeds
+        or fails Rejection.valve_out_of_position
+        or fails Rejection.bad_signal(_)
+        or fails Rejection.spike)
   }
 
   claim if fails Rejection.bad_signal(_) { Integrator.finish failed _ }
@@ -178,17 +182,18 @@ pub fn Sequencer.run(edit self, plan: Plan) -> Chromatogram {
   // The proof about spikes goes a stage at a time, which is ten times quicker than all at once.
   var recording = Recording {}
   Instrument.inject()
-  @record(refill_tick, edit recording)
+  @record(refill_tick, :forward, edit recording)
   prove recording.watch.saw_spike == not has_been_smooth(refill_tick)
   Instrument.refill()
-  @record(plan.backflush_tick - refill_tick, edit recording)
+  @record(plan.backflush_tick - refill_tick, :forward, edit recording)
   prove recording.watch.saw_spike == not has_been_smooth(plan.backflush_tick)
   Instrument.backflush()
-  @record(run_ticks - plan.backflush_tick, edit recording)
+  @record(run_ticks - plan.backflush_tick, :backward, edit recording)
   prove recording.watch.saw_spike == not has_been_smooth(run_ticks)
   Instrument.forward()
 
   if recording.upset is some(condition) { fail Rejection.disturbed(condition) }
+  if not recording.kept_position { fail Rejection.valve_out_of_position }
   found = recording.integrator.finish() catch flaw { fail Rejection.bad_signal(flaw) }
 
   // This comes last, since a peak that's clipped by the end of the scale has sharp corners too.
@@ -233,11 +238,12 @@ fn Sequencer.wait_until_steady(edit self, needed: Int) {
 type Recording {
   integrator: Integrator = Integrator(),
   watch: SpikeWatch = SpikeWatch(),
-  upset: Condition? = none,  // the first that wasn't steady
+  upset: Condition? = none,    // the first that wasn't steady
+  kept_position: Bool = true,  // whether the valve has always been where it should be
 }
 
-// Adds the next readings to a recording.
-fn Sequencer.record(edit self, ticks: Int, edit recording: Recording) {
+// Adds the next readings to a recording. The valve should report this position in all of them.
+fn Sequencer.record(edit self, ticks: Int, position: ValvePosition, edit recording: Recording) {
   require ticks >= 0
 
   claim Instrument.read.calls.size == ticks and Integrator.push.calls.size == ticks
@@ -247,6 +253,9 @@ fn Sequencer.record(edit self, ticks: Int, edit recording: Recording) {
   claim (recording.upset is none)
     == (old recording.upset is none
       and every at in 0..ticks { is_steady(Instrument.read.calls[at].result) })
+  claim recording.kept_position
+    == (old recording.kept_position
+      and every at in 0..ticks { Instrument.read.calls[at].result?.valve == position })
 
   for tick in 0..ticks {
     invariant Instrument.read.calls.size == tick and Integrator.push.calls.size == tick
@@ -254,10 +263,14 @@ fn Sequencer.record(edit self, ticks: Int, edit recording: Recording) {
     invariant (recording.upset is none)
       == (old recording.upset is none
         and every at in 0..tick { is_steady(Instrument.read.calls[at].result) })
+    invariant recording.kept_position
+      == (old recording.kept_position
+        and every at in 0..tick { Instrument.read.calls[at].result?.valve == position })
 
     readings = @tick()
     recording.integrator.push(readings.detector)
     recording.watch.push(readings.detector)
     if recording.upset is none { recording.upset = unsteady_condition(readings) }
+    if readings.valve != position { recording.kept_position = false }
   }
 }

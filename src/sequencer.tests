@@ -111,7 +111,7 @@ test "one unsteady reading rejects a run, but the valves still finish" {
 test "a run is rejected for the first condition that was upset" {
   var bench = Bench { odd_from: 2000, odd_to: 2000, odd: unsteady(:pressure, 1) }
   var sequencer = Sequencer(), recording = Recording { upset: :temperature }
-  with Instrument = edit bench { sequencer.record(3000, edit recording) }
+  with Instrument = edit bench { sequencer.record(3000, :forward, edit recording) }
 
   expect recording.upset == :temperature
 }
@@ -130,6 +130,30 @@ test "a valve that's out of position in any part of a run rejects it, but the va
   }
 
   expect bench.log == usual_log
+}
+
+test "one reading of the wrong position is enough, as from a valve that's a tick early or late" {
+  tick = each(1501, 1750, 1751, 2500, 2501, 16_500)
+  var bench = Bench { wrong_from: tick, wrong_to: tick }
+  expect bench.run() fails :valve_out_of_position
+}
+
+test "the valve's position before the injection doesn't matter" {
+  var bench = Bench { wrong_from: 1, wrong_to: 1500 }
+  expect bench.run().peaks.is_empty() and bench.log == usual_log
+}
+
+test "the valve's reason comes after an unsteady condition, and ahead of the signal's" {
+  (odd, expected) = each(
+    (unsteady(:temperature, 1), Rejection.disturbed(:temperature)),
+    (unsteady(:pressure, 1), Rejection.disturbed(:pressure)),
+    (Readings { ..steady_readings, detector: 0 }, Rejection.valve_out_of_position),
+    (Readings { ..steady_readings, detector: 102_000 }, Rejection.valve_out_of_position),
+  )
+
+  tick = each(2000, 9000)
+  var bench = Bench { odd_from: tick, odd_to: tick, odd, wrong_from: 3000, wrong_to: 3000 }
+  expect bench.run() fails reason and reason == expected
 }
 
 test "a flaw in the signal rejects a run" {

@@ -16,6 +16,8 @@ const landmarks = [Component.nitrogen, :methane, :carbon_dioxide, :ethane, :prop
 // the last light component that was found, since an early valve keeps the pentanes from arriving.
 pub fn right_backflush_tick(named: [NamedPeak]) -> BackflushTick {
   claim (fails Rejection.missing(_)) == not has_landmarks(named)
+  claim (fails Rejection.valve_out_of_range(_))
+    == (has_landmarks(named) and not can_time_valve(named))
   claim succeeds == can_time_valve(named)
   claim if succeeds { result == right_tick(named) }
 
