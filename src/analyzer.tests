@@ -312,6 +312,16 @@ test "a sample's methane may move by 4%, and by 2% before reference gas is due" 
   expect analyzer.samples_left == samples_left
 }
 
+test "a sample whose pentane is 14% late is rejected, though its methane is on time" {
+  // Each peak after methane is 2% later than the last, so they're all still named.
+  var analyzer = calibrated(), found = analyzer.peaks_of(field_gas)
+  for at in 3..10 {
+    found.peaks[at].tick = factory_ticks[at] * (100 + 2 * (at - 2)) / 100
+  }
+
+  expect analyzer.analyze_sample(found) fails :drifted
+}
+
 test "a sample that's cut off, or has no peaks, is rejected" {
   var analyzer = calibrated()
   found = analyzer.peaks_of(field_gas)

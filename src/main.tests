@@ -160,6 +160,16 @@ test "a sample that has drifted too far says so" with scenarios {
   })
 }
 
+test "a sample whose pentane is 5% late is rejected, though its methane is within 4%"
+    with scenarios {
+  with_tool(() => {
+    expect rows("--cycles 2 --drift 5") == [
+      "    1   0:17:36  reference 19.20s    984  24785 896511  10149  49418  10159   2953   3044    982   1015",
+      "    2   0:23:06  sample    19.32s  rejected: the peaks have moved too far since the reference run",
+    ]
+  })
+}
+
 test "--backflush is rounded down to a tick" with scenarios {
   with_tool(() => {
     expect rows("--cycles 1 --backflush 19.219s")[0][27..33] == "19.20s"
