@@ -97,8 +97,8 @@ pub fn Analyzer.run_cycle(edit self) -> Cycle {
     }
   }
 
-  // A published sample's methane came within 4% of its time in the calibration, and its shares are
-  // its own peaks' by that calibration.
+  // A published sample has methane, and each of its named peaks but C6+ came within 4% of its time
+  // in the calibration. Its shares are its own peaks' by that calibration.
   claim if result.stream is :sample and result.outcome is :published(measured) {
     any Sequencer.run(_, _) returned found {
       named = name_peaks(found.peaks, @calibration.ticks, result.backflush_tick)
@@ -168,6 +168,7 @@ spec fn was_well_timed(named: [NamedPeak], used_tick: Int) -> Bool {
 
 spec fn is_good_sample(named: [NamedPeak], calibration: Calibration) -> Bool {
   has_methane_within(named, calibration, percent: 4)
+    and has_peaks_within(named, calibration, percent: 4)
     and not has_excessive_unidentified_area(named)
     and calibration.fills_loop(named, percent: 3)
 }
@@ -175,6 +176,15 @@ spec fn is_good_sample(named: [NamedPeak], calibration: Calibration) -> Bool {
 spec fn has_methane_within(named: [NamedPeak], calibration: Calibration, percent: Int) -> Bool {
   methane = peak_of(named, :methane) else return false
   is_within(methane.tick, calibration.ticks[Int(Component.methane)], percent)
+}
+
+// C6+ is left out, since the valve sets its time.
+spec fn has_peaks_within(named: [NamedPeak], calibration: Calibration, percent: Int) -> Bool {
+  every each in named {
+    if each.component is some(component) and component is not :heavies {
+      is_within(each.peak.tick, calibration.ticks[Int(component)], percent)
+    }
+  }
 }
 
 fn Analyzer.analyze(edit self, plan: Plan) -> Composition {

@@ -275,7 +275,8 @@ const factory_responses = [1600, 546, 468, 624, 663, 845, 1066, 1105, 1326, 1365
 // Returns the peaks that a gas gives the analyzer, on columns that take so many thousandths of the
 // factory's time.
 fn Analyzer.peaks_of(self, mixture: Composition, thousandths: Int = 1000) -> Chromatogram {
-  peaks = List.filled_by(10, at => Peak {
+  present = Component.all.map(component => Int(component)).filter(at => mixture.shares[at] > 0)
+  peaks = present.map(at => Peak {
     tick: if at == 0 { @backflush_tick * 5 / 4 } else { factory_ticks[at] * thousandths / 1000 },
     area: mixture.shares[at] * factory_responses[at],
   })
@@ -320,6 +321,46 @@ test "a sample whose pentane is 14% late is rejected, though its methane is on t
   }
 
   expect analyzer.analyze_sample(found) fails :drifted
+}
+
+type MethaneShift = Int where -45 <= it <= 45
+type Step = Int where -20 <= it <= 20
+
+// These are in thousandths. Each peak moves by a step more than the one that it's expected by, so
+// that they're all still named.
+test "a sample is published just when every peak that it has is within 4%" (
+  methane_shift: MethaneShift,
+  steps: [Step; 10],
+  is_absent: [Bool; 10],
+) {
+  var amounts = certificate.shares, ticks = List<Int>(), shift: Int = methane_shift, is_near = true
+  for at, component in Component.all {
+    if is_absent[at] and component is not :methane {
+      amounts[Int(Component.methane)] += certificate.shares[at]
+      amounts[at] = 0
+      continue
+    }
+
+    if at > Int(Component.methane) { shift += steps[at] }
+    moved = match component {
+      :heavies => steps[at]
+      :nitrogen => shift + steps[at]
+      else => shift
+    }
+
+    tick = factory_ticks[at] * (1000 + moved) / 1000
+    ticks.push(tick)
+    if (tick - factory_ticks[at]).abs() * 25 > factory_ticks[at] { is_near = false }
+  }
+
+  mixture = Composition.of(amounts)
+  var analyzer = calibrated(), found = analyzer.peaks_of(mixture)
+  for at, edit peak in found.peaks { peak.tick = ticks[at] }
+  if is_near {
+    expect analyzer.analyze_sample(found) == mixture
+  } else {
+    expect analyzer.analyze_sample(found) fails :drifted
+  }
 }
 
 test "a sample that's cut off, or has no peaks, is rejected" {
