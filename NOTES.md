@@ -9,9 +9,6 @@
   never quite ends. For rule 5, we count a thousandth of the hexane or the pentane. The 4% limit on
   a sample has no room to spare: a jump from a drift of -37.3% to -41.2%, just past the command's
   range, is published with 1.002 thousandths. Should it be 3%, at the cost of more rejections?
-- Should a sample's other peaks be held to that limit too? Only methane's time is, since a sample
-  may have nothing else. If methane stays put while each later peak is 2% later than the last, a
-  sample is published with its pentane 14% late. The simulated columns don't age that way.
 - Should a small unidentified peak near a component's time reject the run? In pipeline gas, all of
   C6+ or of a butane or a pentane is about 0.5% of the area or less, so it can go unnamed and be
   published as 0. An unknown compound just ahead of isopentane does that to pentane, by moving its
@@ -27,6 +24,8 @@
 6. Each cycle prints one composition, or the reason that it was rejected.
 7. Nothing is published, and the valve's time isn't moved, by a run in which the backflush valve
    ever reported the wrong position. No other run is given that reason.
+8. No sample is published if any named peak but C6+ is over 4% from its time in the reference run
+   that measures it.
 
 ## Other rules
 - The first cycle is of reference gas. So is the one after `--samples` samples, after any rejection,
@@ -45,8 +44,9 @@
   over 5% from the certificate, or if its amounts total over 20% from a full loop.
 - A reference row shows what the factory's responses measure, so it differs a little from the
   certificate. Samples are measured by the last reference run.
-- A sample is rejected if it has no methane peak, if that has moved by over 4% since the reference
-  run, or if its amounts total over 3% from a full loop.
+- A sample is rejected if it has no methane peak, if a named peak other than C6+ has moved by over
+  4% since the last published reference run, early or late, or if its amounts total over 3% from a
+  full loop. Exactly 4% passes, and a component with no peak isn't checked.
 - Any run is rejected if the detector goes off its scale, gives over 32 peaks, picks up a spike, or
   is still in a peak at the end. The reason that's printed is the first of those that applies.
 - A spike is a jump that's sharper than any peak: five readings in a row whose fourth difference is

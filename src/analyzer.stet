@@ -178,7 +178,6 @@ spec fn has_methane_within(named: [NamedPeak], calibration: Calibration, percent
   is_within(methane.tick, calibration.ticks[Int(Component.methane)], percent)
 }
 
-// C6+ is left out, since the valve sets its time.
 spec fn has_peaks_within(named: [NamedPeak], calibration: Calibration, percent: Int) -> Bool {
   every each in named {
     if each.component is some(component) and component is not :heavies {
@@ -219,13 +218,18 @@ fn Analyzer.analyze_sample(edit self, found: Chromatogram) -> Composition {
   if found.is_cut_off { fail Rejection.cut_off }
   named = name_peaks(found.peaks, @calibration.ticks, @backflush_tick)
 
-  // A sample may have no pentane, so its methane has to show whether the valve's time still holds.
+  // A sample may have nothing but methane to show whether the valve's time still holds.
   methane = peak_of(named, :methane) else fail Rejection.missing(:methane)
-  match fit(methane.tick, @calibration.ticks[Int(Component.methane)]) {
-    :good => @samples_left -= 1
-    :fair => @samples_left = 0
-    :bad => fail Rejection.drifted
-  }
+  if named.any(each => has_drifted(each, @calibration)) { fail Rejection.drifted }
 
+  is_near = fit(methane.tick, @calibration.ticks[Int(Component.methane)]) is :good
+  @samples_left = if is_near { @samples_left - 1 } else { 0 }
   @calibration.measure_sample(named)
+}
+
+// Whether a sample's peak is too far from its time in the reference run. The heavies' time follows
+// the valve's, so it says nothing about the columns.
+fn has_drifted(named: NamedPeak, calibration: Calibration) -> Bool {
+  component = named.component else return false
+  component is not :heavies and fit(named.peak.tick, calibration.ticks[Int(component)]) is :bad
 }

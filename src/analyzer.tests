@@ -187,11 +187,15 @@ test "the worst drift that a sample is published with does no harm" {
   set_time_limit(120s)
   (percent, sign) = (each(-37, -20, 0, 25), each(-1, 1))
   drift = F64(percent) / 100.0
-  var rig = Rig(backflush_tick: 966 * (100 + percent) / 100), letters = ""
+
+  // A gas's last peak reaches the limit first. Pentane feels all of the drift, and methane 0.81.
+  hexane_in_methane = Composition.of([700, 0, 999_300, 0, 0, 0, 0, 0, 0, 0])
+  (sample, aging) = each((field_gas, 1.0), (hexane_in_methane, 0.81))
+  var rig = Rig(sample, backflush_tick: 966 * (100 + percent) / 100), letters = ""
   expect rig.letters([drift]) == "R"
   for thousandths in 35..=47 {
-    // Methane feels 0.81 of the drift, so this moves it by so many thousandths.
-    jump = F64(sign * thousandths) / 1000.0 * (1.0 / 0.81 + drift)
+    // This moves the last peak by so many thousandths.
+    jump = F64(sign * thousandths) / 1000.0 * (1.0 / aging + drift)
     var later = copy rig
     letters.add(later.letters([drift + jump]))
   }
@@ -311,6 +315,39 @@ test "a sample's methane may move by 4%, and by 2% before reference gas is due" 
   (moved, samples_left) = each((20, 2), (21, 0), (40, 0))
   expect analyzer.analyze_sample(analyzer.peaks_of(field_gas, 1000 + sign * moved)) == field_gas
   expect analyzer.samples_left == samples_left
+}
+
+test "each of a sample's peaks may move by exactly 4%, and not by a tick more" {
+  (sign, at) = (each(-1, 1), each(1..10))
+  var analyzer = calibrated(), found = analyzer.peaks_of(field_gas, 1000 + sign * 40)
+  expect analyzer.analyze_sample(found) == field_gas
+  found.peaks[at].tick += sign
+  expect analyzer.analyze_sample(found) fails :drifted
+}
+
+test "C6+ may move by over 4%, as it does when the valve is moved that far" {
+  var analyzer = Analyzer(960, 3)
+  expect analyzer.analyze_reference(analyzer.peaks_of(certificate, 1042)) == certificate
+  found = analyzer.peaks_of(field_gas, 1042)
+  expect analyzer.calibration.ticks[0] == 1200 and found.peaks[0].tick == 1250
+  expect analyzer.analyze_sample(found) == field_gas
+}
+
+test "methane alone decides whether reference gas comes early" {
+  var analyzer = calibrated(), found = analyzer.peaks_of(field_gas, 1035)
+  found.peaks[2].tick = 2550
+  expect analyzer.analyze_sample(found) == field_gas and analyzer.samples_left == 2
+}
+
+test "a peak that has moved is the reason after a cut-off one, and ahead of the areas' reasons" {
+  var analyzer = calibrated(), found = analyzer.peaks_of(field_gas, 1030)
+  found.peaks[9].tick = 11_025
+  expect analyzer.analyze_sample(Chromatogram { ..found, is_cut_off: true }) fails :cut_off
+
+  found.peaks[2].area /= 2
+  expect analyzer.analyze_sample(found) fails :drifted
+  found.peaks.push(Peak { tick: 14_000, area: 10_000_000 })
+  expect analyzer.analyze_sample(found) fails :drifted
 }
 
 test "a sample whose pentane is 14% late is rejected, though its methane is on time" {

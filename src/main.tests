@@ -170,6 +170,34 @@ test "a sample whose pentane is 5% late is rejected, though its methane is withi
   })
 }
 
+test "a sample that has drifted too far is followed by reference gas" with scenarios {
+  with_tool(() => {
+    expect rows("--cycles 3 --gas rich --drift -9") == [
+      "    1   0:17:36  reference 19.20s    984  24785 896511  10149  49418  10159   2953   3044    982   1015",
+      "    2   0:23:06  sample    19.32s  rejected: the peaks have moved too far since the reference run",
+      "    3   0:33:36  reference 19.32s  rejected: the valve was mistimed, and has been moved to 17.58s",
+    ]
+  })
+}
+
+test "gas with no pentane is rejected for its propane's time" with scenarios {
+  with_tool(() => {
+    expect rows("--cycles 2 --gas lean --drift 5") == [
+      "    1   0:17:36  reference 19.20s    984  24785 896511  10149  49418  10159   2953   3044    982   1015",
+      "    2   0:23:06  sample    19.32s  rejected: the peaks have moved too far since the reference run",
+    ]
+  })
+}
+
+test "gas with no pentane is published while the peaks that it has are within 4%" with scenarios {
+  with_tool(() => {
+    expect rows("--cycles 2 --gas lean --drift 4") == [
+      "    1   0:17:36  reference 19.20s    984  24785 896511  10149  49418  10159   2953   3044    982   1015",
+      "    2   0:23:06  sample    19.32s      0   7998 978003   3999   9000   1000      0      0      0      0",
+    ]
+  })
+}
+
 test "--backflush is rounded down to a tick" with scenarios {
   with_tool(() => {
     expect rows("--cycles 1 --backflush 19.219s")[0][27..33] == "19.20s"
