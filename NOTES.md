@@ -1,26 +1,16 @@
 # Notes
 
 ## Open questions
-- SPEC.md gives no numbers. What counts as steady, and how much unidentified area is excessive, are
-  our choices, which README.md lists.
-- SPEC.md names no components. We measure the usual ten of natural gas, with hexane and all that's
-  heavier flushed backward as one.
-- SPEC.md doesn't say how much of a heavy component may get into the slow column, and a band's tail
-  never quite ends. For rule 5, we count a thousandth of the hexane or the pentane. The 4% limit on
-  a sample has no room to spare: a jump from a drift of -37.3% to -41.2%, just past the command's
-  range, is published with 1.002 thousandths. Should it be 3%, at the cost of more rejections?
-- Should a small unidentified peak near a component's time reject the run? In pipeline gas, all of
-  C6+ or of a butane or a pentane is about 0.5% of the area or less, so it can go unnamed and be
-  published as 0. An unknown compound just ahead of isopentane does that to pentane, by moving its
-  window. We only apply the limit on area. The simulated contaminant is far from every component.
+None.
 
 ## Rules that must always hold
 1. No sample is injected until the temperature and the pressure are steady.
 2. Each peak is assigned to at most one component, in the expected order.
 3. Published shares sum to exactly one million parts.
 4. A run with too much unidentified area is rejected.
-5. Every injection is flushed backward on time, and nothing is published from a run in which heavy
-   components got into the slow column, or light ones were kept out of it.
+5. The valve is told to flush every injection backward on time, and nothing is published from a run
+   in which heavy components got into the slow column, or light ones were kept out of it. The
+   measure is a thousandth of the hexane or the pentane, within the command's range of drift.
 6. Each cycle prints one composition, or the reason that it was rejected.
 7. Nothing is published, and the valve's time isn't moved, by a run in which the backflush valve
    ever reported the wrong position. No other run is given that reason.
@@ -28,6 +18,9 @@
    that measures it.
 
 ## Other rules
+- The limits for steady conditions and for unidentified area are those in README.md.
+- The components are the usual ten of natural gas, with hexane and all that's heavier flushed
+  backward as one.
 - The first cycle is of reference gas. So is the one after `--samples` samples, after any rejection,
   and after a sample whose methane has moved by over 2% since the reference run.
 - After a rejection, the conditions have to hold for five more minutes, to clear the columns.
@@ -52,6 +45,7 @@
 - A spike is a jump that's sharper than any peak: five readings in a row whose fourth difference is
   over 1,200 counts. One reading that stands out by about 300 is enough, or a step of about 600.
 - A component with no peak is published as 0. Unidentified area within the limit is left out.
+  Only that limit applies to a small unidentified peak, even one that's near a component's time.
 - A percentage in a reason is rounded away from a good run, so it never reads as the limit itself.
 - `--backflush` is rounded down to a tick of 20 ms. A fault lasts for its one cycle.
 - With the fault `valve`, the valve stays forward and reports so, and all of the gas goes down the
