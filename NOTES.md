@@ -16,6 +16,11 @@ None.
    ever reported the wrong position. No other run is given that reason.
 8. No sample is published if any named peak but C6+ is over 4% from its time in the reference run
    that measures it.
+9. Each published sample counts in exactly one period's mean, and reference gas and rejected runs
+   count in none. A mean's shares sum to exactly one million.
+10. A sample or a mean is marked off spec exactly when a figure that it prints is outside a limit.
+11. `--quality`, `--limit` and `--period` never change a cycle's gas, time, valve, shares or
+    rejection.
 
 ## Other rules
 - The limits for steady conditions and for unidentified area are those in README.md.
@@ -50,3 +55,20 @@ None.
 - `--backflush` is rounded down to a tick of 20 ms. A fault lasts for its one cycle.
 - With the fault `valve`, the valve stays forward and reports so, and all of the gas goes down the
   slow column. It changes nothing else, including the noise.
+- With x as each printed share over a million, Z = 1 − (Σxs)², HV = Σxh/Z, RD = 0.9996·Σxd/Z and
+  Wobbe = HV/√RD. The constants h, d and s are in src/quality.stet. Nothing is rounded until it's
+  printed, and then to the nearest, with a half going up.
+- A limit's NAME is spelled exactly as its heading, and has at most one limit. An end is unsigned,
+  of any size, and has no more decimals than its column prints, even if they're zeros. A decimal
+  point needs a digit on each side. At least one end is given, and LOW can't exceed HIGH.
+- A mark lists every breach, in column order. A sample that's off spec is still published, counts in
+  its period's mean, and doesn't bring reference gas early. Reference rows are never judged.
+- A cycle belongs to a period by the whole second that its row prints. A row exactly at a period's
+  end belongs to that period, and if it's the last row, the period's line says `mean`.
+- Every period up to the last cycle's gets one line, even if it's empty, after its own rows and
+  before any later ones. Nothing carries over from an earlier period.
+- A mean is rounded so that each running total of its shares, from the left, is the exact one
+  rounded down. Its quality is worked out from those rounded shares.
+- `--change` can be given in any order, but not twice for one cycle, even with the same gas, or for
+  a cycle after the last. It leaves the reference gas and the noise alone, so a change in a
+  reference cycle first shows in the next sample.
