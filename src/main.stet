@@ -39,10 +39,17 @@ data Options {
   backflush: BackflushTime = 19.2s,  // when the valve switches, until it's retimed
   seed: Int = 1,                     // chooses the noise
   fault: List<(CycleCount, Fault)>,  // spoil a cycle, as in 3=door
-} where fault.all(((cycle, _)) => cycle <= cycles), "--fault names a cycle after the last"
+  change: List<(CycleCount, Well)>,  // sample another gas from a cycle on, as in 3=rich
+}
+  where fault.all(((cycle, _)) => cycle <= cycles), "--fault names a cycle after the last",
+    change.all(((cycle, _)) => cycle <= cycles), "--change names a cycle after the last",
+    Map.of_pairs(change).size == change.size, "--change names a cycle twice"
 
 Options is cli.Cli {
-  gas as "--gas", drift as "--drift PERCENT", fault as "--fault CYCLE=KIND"
+  gas as "--gas",
+  drift as "--drift PERCENT",
+  fault as "--fault CYCLE=KIND",
+  change as "--change CYCLE=GAS"
 }
 
 // The drift grows evenly, from none in the first cycle.
@@ -77,8 +84,10 @@ fn run(options: Options) {
 
   var machine = Simulator(options.seed, well_gas(options.gas))
   var analyzer = Analyzer(options.backflush.ms() * ticks_per_second / 1000, options.samples)
+  changes = Map.of_pairs(options.change)
   Console.print(report.header())
   for number in 1..=options.cycles {
+    if changes.get(number) is some(well) { machine.set_sample(well_gas(well)) }
     machine.set_drift(options.drift_in(number))
     machine.set_faults(options.faults_in(number))
     cycle = with Instrument = edit machine { analyzer.run_cycle() }

@@ -204,6 +204,26 @@ test "--backflush is rounded down to a tick" with scenarios {
   })
 }
 
+test "the well gives each gas from its cycle on, in whatever order they're named" with scenarios {
+  with_tool(() => {
+    printed = rows("--cycles 7 --drift 0 --change 7=pipeline --change 3=rich --change 5=lean")
+    for (cycle, well) in [(2, Well.pipeline), (3, :rich), (4, :rich), (5, :lean), (7, :pipeline)] {
+      for at, share in well_gas(well).shares {
+        expect (shares(printed[cycle - 1])[at] - share).abs() <= share / 200 + 10
+      }
+    }
+  })
+}
+
+test "a change leaves the reference gas and the noise alone" with scenarios {
+  with_tool(() => {
+    options = "--cycles 4 --drift 0 --samples 1"
+    (steady, rich) = (rows(options), rows("{options} --gas rich"))
+    expect rows("{options} --change 1=rich") == rich
+    expect rows("{options} --change 3=rich") == steady[..3] + rich[3..]
+  })
+}
+
 type BackflushMs = Int where 12_000 <= it <= 28_000
 type EarlyCycle = Int where 1 <= it <= 4
 
@@ -256,6 +276,12 @@ test "an option out of range is refused before anything runs" with scenarios {
     "--fault 0=door",
     "--fault 13=door",
     "--fault 1=flood",
+    "--change 0=rich",
+    "--change 13=rich",
+    "--change 3=air",
+    "--change 3",
+    "--change 3=rich --change 3=lean",
+    "--change 3=rich --change 5=lean --change 3=rich",
   )
 
   with_tool(() => {

@@ -65,6 +65,9 @@ pub fn Simulator.new(seed: Int, sample: Composition = certificate) -> Simulator 
 // Sets how much longer than new the columns take: 0.1 is a tenth longer.
 pub fn Simulator.set_drift(edit self, drift: F64) { @columns.drift = drift }
 
+// Changes the gas that the well gives.
+pub fn Simulator.set_sample(edit self, sample: Composition) { @sample = sample }
+
 // Mends the last cycle's faults, and begins these.
 pub fn Simulator.set_faults(edit self, take faults: List<Fault>) {
   @faults = faults
