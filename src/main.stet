@@ -3,7 +3,7 @@ import cli
 import ./analyzer { Analyzer, SampleCount }
 import ./gas { Composition }
 import ./instrument { Instrument, ticks_per_second }
-import ./report
+import ./report { Style }
 import ./sequencer { Sequencer }
 import ./simulator { Fault, Simulator }
 
@@ -32,14 +32,15 @@ type BackflushTime = Duration where 12s <= it <= 28s, "must be from 12s to 28s"
 // Runs a simulated gas chromatograph, and prints each cycle's composition in parts per million, or
 // the reason that it was rejected.
 data Options {
-  cycles: CycleCount = 12,           // how many cycles to run
-  gas: Well = :pipeline,             // the gas to sample
-  drift: DriftPercent = 6,           // how much slower the columns are by the last cycle
-  samples: SampleCount = 4,          // the most samples between reference runs
+  cycles: CycleCount = 12,  // how many cycles to run
+  gas: Well = :pipeline,  // the gas to sample
+  drift: DriftPercent = 6,  // how much slower the columns are by the last cycle
+  samples: SampleCount = 4,  // the most samples between reference runs
   backflush: BackflushTime = 19.2s,  // when the valve switches, until it's retimed
-  seed: Int = 1,                     // chooses the noise
+  seed: Int = 1,  // chooses the noise
   fault: List<(CycleCount, Fault)>,  // spoil a cycle, as in 3=door
   change: List<(CycleCount, Well)>,  // sample another gas from a cycle on, as in 3=rich
+  quality: Bool,  // add each sample's heating value, relative density and Wobbe index
 }
   where fault.all(((cycle, _)) => cycle <= cycles), "--fault names a cycle after the last",
     change.all(((cycle, _)) => cycle <= cycles), "--change names a cycle after the last",
@@ -85,13 +86,14 @@ fn run(options: Options) {
   var machine = Simulator(options.seed, well_gas(options.gas))
   var analyzer = Analyzer(options.backflush.ms() * ticks_per_second / 1000, options.samples)
   changes = Map.of_pairs(options.change)
-  Console.print(report.header())
+  style = Style { shows_quality: options.quality }
+  Console.print(report.header(style))
   for number in 1..=options.cycles {
     if changes.get(number) is some(well) { machine.set_sample(well_gas(well)) }
     machine.set_drift(options.drift_in(number))
     machine.set_faults(options.faults_in(number))
     cycle = with Instrument = edit machine { analyzer.run_cycle() }
-    Console.print(report.row(number, machine.ticks, cycle))
+    Console.print(report.row(number, machine.ticks, cycle, style))
   }
 }
 

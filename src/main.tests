@@ -3,12 +3,15 @@ import server/scenarios { CommandResult, run_command, start_command }
 
 fn with_tool(scene: fn()) { scenarios.run(main, autostart: false, scene) }
 
-// Runs the command, and returns its rows without the header.
-fn rows(arguments: Str) -> List<Text> {
+// Runs the command, and returns what it prints without the last newline.
+fn output_of(arguments: Str) -> Text {
   result = run_command(arguments)
   expect result.exit_code == 0 and result.stderr == ""
-  result.stdout.lines()[1..].map(line => "{line}")
+  result.stdout.trim_suffix("\n")
 }
+
+// Runs the command, and returns its rows without the header.
+fn rows(arguments: Str) -> List<Text> { output_of(arguments).lines()[1..].map(line => "{line}") }
 
 fn shares(row: Str) -> List<Int> {
   row.words().list()[4..].map(word => word.to_int() else panic("a share is a number"))
@@ -221,6 +224,19 @@ test "a change leaves the reference gas and the noise alone" with scenarios {
     (steady, rich) = (rows(options), rows("{options} --gas rich"))
     expect rows("{options} --change 1=rich") == rich
     expect rows("{options} --change 3=rich") == steady[..3] + rich[3..]
+  })
+}
+
+test "--quality adds three figures to the header and to each sample" with scenarios {
+  with_tool(() => {
+    arguments = "--cycles 4 --drift 0 --quality --change 4=lean --change 3=rich"
+    expect output_of(arguments) == """
+      cycle      time  gas        valve    C6+     N2    CH4    CO2   C2H6   C3H8    iC4    nC4    iC5    nC5     HV     RD  Wobbe
+          1   0:17:36  reference 19.20s    984  24785 896511  10149  49418  10159   2953   3044    982   1015
+          2   0:23:06  sample    19.32s    699  15001 919989   8002  40006  11000   2000   2200    601    502 39.257 0.6090 50.306
+          3   0:28:36  sample    19.32s   5997   9000 759967  20002 110011  55002  10001  19008   5003   6009 47.519 0.7642 54.358
+          4   0:34:06  sample    19.32s      0   7997 978007   3998   8997   1001      0      0      0      0 37.642 0.5673 49.975
+      """
   })
 }
 

@@ -1,18 +1,24 @@
 // The table that the command prints, with a row for each cycle.
 import ./analyzer { Cycle }
-import ./gas { Component, million }
+import ./figures { Figures, all_columns, share_columns }
+import ./gas { Composition, million }
 import ./instrument { ticks_per_second }
 import ./integrator { max_peaks }
 import ./rejection { Rejection }
 
-pub fn header() -> Text {
-  line("cycle", "time", "gas", "valve", cells(Component.all.map(each => "{each.formula}")))
+// What's printed of the well's gas, besides its shares.
+pub data Style { shows_quality: Bool = false }
+
+pub fn header(style: Style = Style {}) -> Text {
+  columns = if style.shows_quality { all_columns } else { share_columns }
+  line("cycle", "time", "gas", "valve", cells(columns.map(column => "{column.heading()}")))
 }
 
 // `ticks` is how long the instrument had been on when the cycle ended.
-pub fn row(number: Int, ticks: Int, cycle: Cycle) -> Text {
+pub fn row(number: Int, ticks: Int, cycle: Cycle, style: Style = Style {}) -> Text {
   outcome = match cycle.outcome {
-    :published(composition) => cells(composition.shares.map(share => "{share}"))
+    :published(composition) if cycle.stream is :reference => share_cells(composition)
+    :published(composition) => well_cells(composition, style)
     :rejected(reason) => "  rejected: {explain(reason)}"
   }
 
@@ -21,6 +27,16 @@ pub fn row(number: Int, ticks: Int, cycle: Cycle) -> Text {
 
 fn line(number: Str, time: Str, stream: Str, valve: Str, rest: Str) -> Text {
   "{number.pad_start(5)} {time.pad_start(9)}  {stream.pad_end(9)} {valve.pad_start(6)}{rest}"
+}
+
+fn well_cells(composition: Composition, style: Style) -> Text {
+  if not style.shows_quality { return share_cells(composition) }
+  figures = Figures.of(composition)
+  cells(all_columns.map(column => column.format(figures.get(column))))
+}
+
+fn share_cells(composition: Composition) -> Text {
+  cells(composition.shares.map(share => "{share}"))
 }
 
 fn cells(texts: [Text]) -> Text { texts.map(text => " {text.pad_start(6)}").join("") }

@@ -1,5 +1,6 @@
 import ./analyzer { Outcome }
-import ./gas { Composition, certificate }
+import ./gas { Component, certificate }
+import ./instrument { Stream }
 
 test "a composition lines up under the header" {
   cycle = Cycle { stream: :reference, backflush_tick: 961, outcome: :published(certificate) }
@@ -7,6 +8,16 @@ test "a composition lines up under the header" {
     "cycle      time  gas        valve    C6+     N2    CH4    CO2   C2H6   C3H8    iC4    nC4    iC5    nC5",
     "    7   1:02:05  reference 19.22s   1000  25000 896000  10000  50000  10000   3000   3000   1000   1000",
   ]
+}
+
+test "a reference row and a rejection have no quality" {
+  (stream, outcome) = each(
+    (Stream.reference, Outcome.published(certificate)),
+    (Stream.reference, Outcome.rejected(:spike)),
+    (Stream.sample, Outcome.rejected(:spike)),
+  )
+  cycle = Cycle { stream, backflush_tick: 960, outcome }
+  expect row(1, 0, cycle, Style { shows_quality: true }) == row(1, 0, cycle)
 }
 
 test "a rejection takes the place of the shares" {

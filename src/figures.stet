@@ -1,0 +1,52 @@
+// The figures that are printed for a gas, and the columns that they go in.
+import ./gas { Component, Composition }
+import ./quality { Quality }
+
+pub type Column = share(Component) | heating_value | relative_density | wobbe
+
+pub const share_columns: List<Column> = Component.all.map(each => Column.share(each))
+pub const all_columns: List<Column> = share_columns + [:heating_value, :relative_density, :wobbe]
+
+pub fn Column.heading(self) -> Str {
+  match self {
+    :share(component) => component.formula
+    :heating_value => "HV"
+    :relative_density => "RD"
+    :wobbe => "Wobbe"
+  }
+}
+
+pub fn Column.decimals(self) -> Size {
+  match self {
+    :share(_) => 0
+    :heating_value | :wobbe => 3
+    :relative_density => 4
+  }
+}
+
+// Writes a figure that's counted in this column's last decimal.
+pub fn Column.format(self, figure: Int) -> Text {
+  if @decimals() == 0 { return "{figure}" }
+  unit = Int(10).pow(@decimals())
+  "{figure / unit}.{(figure % unit).zero_pad(@decimals())}"
+}
+
+// A gas's shares, and the quality that comes from those same shares.
+pub type Figures { composition: Composition, quality: Quality }
+  claim @quality == Quality.of(@composition)
+
+pub fn Figures.of(composition: Composition) -> Figures {
+  claim result.composition == composition
+
+  Figures { composition, quality: Quality.of(composition) }
+}
+
+// Returns a column's figure, counted in its last decimal.
+pub fn Figures.get(self, column: Column) -> Int {
+  match column {
+    :share(component) => @composition.share(component)
+    :heating_value => @quality.heating_value
+    :relative_density => @quality.relative_density
+    :wobbe => @quality.wobbe
+  }
+}
