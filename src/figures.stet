@@ -25,10 +25,12 @@ pub fn Column.decimals(self) -> Size {
 }
 
 // Writes a figure that's counted in this column's last decimal.
-pub fn Column.format(self, figure: Int) -> Text {
-  if @decimals() == 0 { return "{figure}" }
-  unit = Int(10).pow(@decimals())
-  "{figure / unit}.{(figure % unit).zero_pad(@decimals())}"
+pub fn Column.format(self, figure: Int) -> Text { @place_point("{figure}") }
+
+pub fn Column.place_point(self, digits: Str) -> Text {
+  var text = digits.pad_start(@decimals() + 1, '0')
+  if @decimals() > 0 { text.insert(text.size - @decimals(), ".") }
+  text
 }
 
 // A gas's shares, and the quality that comes from those same shares.
