@@ -7,6 +7,8 @@ pub type Column = share(Component) | heating_value | relative_density | wobbe
 pub const share_columns: List<Column> = Component.all.map(each => Column.share(each))
 pub const all_columns: List<Column> = share_columns + [:heating_value, :relative_density, :wobbe]
 
+pub fn Column.position(self) -> Int { all_columns.find(self) else panic("every column is listed") }
+
 pub fn Column.heading(self) -> Str {
   match self {
     :share(component) => component.formula

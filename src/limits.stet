@@ -1,7 +1,7 @@
 // A contract's limits on the figures that are printed for a gas.
 import big { Nat }
 import system
-import ./figures { Column, all_columns }
+import ./figures { Column, Figures, all_columns }
 
 // The ends are counted in the column's last decimal, as its figures are. They may be of any size.
 pub data Limit { column: Column, low: Nat?, high: Nat? }
@@ -38,4 +38,67 @@ fn read_end(text: Str, column: Column) -> Nat? {
 
 fn write_end(end: Nat?, column: Column) -> Text {
   end.map(count => column.place_point(count.decimal())) else ""
+}
+
+pub type Side = low | high
+pub data Breach { column: Column, side: Side }
+
+// Returns the figures that are outside their limits, in column order.
+pub fn find_breaches(figures: Figures, limits: [Limit]) -> List<Breach> {
+  // Gas passes exactly when it's within every limit, and a figure at an end is within it.
+  claim result.is_empty() == every limit in limits { is_within(figures.get(limit.column), limit) }
+
+  // Every breach is listed, on its right side, and nothing else is.
+  claim every limit in limits {
+    if is_below(figures.get(limit.column), limit) {
+      result.has(Breach { column: limit.column, side: :low })
+    }
+  }
+
+  claim every limit in limits {
+    if is_above(figures.get(limit.column), limit) {
+      result.has(Breach { column: limit.column, side: :high })
+    }
+  }
+
+  claim every breach in result {
+    figure = figures.get(breach.column)
+    any limit in limits {
+      limit.column == breach.column
+        and if breach.side is :low { is_below(figure, limit) } else { is_above(figure, limit) }
+    }
+  }
+
+  claim every at in 1..result.size {
+    result[at - 1].column.position() <= result[at].column.position()
+  }
+
+  var breaches = List<Breach>()
+  for limit in limits {
+    column = limit.column
+    figure = Nat.from_u64(u64(figures.get(column)))
+    if limit.low is some(low) and figure.compare(low) < 0 {
+      breaches.push(Breach { column, side: :low })
+    }
+
+    if limit.high is some(high) and figure.compare(high) > 0 {
+      breaches.push(Breach { column, side: :high })
+    }
+  }
+
+  breaches.sort_by(breach => breach.column.position())
+  breaches
+}
+
+spec fn is_below(figure: Int, limit: Limit) -> Bool {
+  limit.low is some(low) and figure < low.value()
+}
+
+spec fn is_above(figure: Int, limit: Limit) -> Bool {
+  limit.high is some(high) and figure > high.value()
+}
+
+pub spec fn is_within(figure: Int, limit: Limit) -> Bool {
+  (limit.low is none or (limit.low is some(low) and low.value() <= figure))
+    and (limit.high is none or (limit.high is some(high) and figure <= high.value()))
 }

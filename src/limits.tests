@@ -1,3 +1,5 @@
+import ./gas { Composition }
+
 // Returns the ends that a limit is read with, or none if it's refused.
 fn ends(text: Str) -> (u64?, u64?)? {
   limit = try Limit.read(text)
@@ -67,4 +69,22 @@ test "any limit reads back from its text" (column: Column, low: u32, width: u32)
   ] {
     expect Limit.read(limit.text()) == limit
   }
+}
+
+// Its HV is 39.257, its RD is 0.6090 and its Wobbe is 50.306. The exact RD is under 0.6090.
+const pipeline = Composition.of([699, 15_001, 919_989, 8002, 40_006, 11_000, 2000, 2200, 601, 502])
+
+fn judge(texts: Str) -> Text {
+  limits = texts.words().map(text => Limit.read(text) else panic("that's a limit"))
+  find_breaches(Figures.of(pipeline), limits)
+    .map(breach => "{breach.column.heading()} {breach.side.name}")
+    .join(", ")
+}
+
+test judge {
+  ""                        => ""
+  "HV=39.257..39.257 RD=0.609..0.609 Wobbe=50.306..50.306 CO2=8002..8002" => ""
+  "HV=39.258.. RD=..0.6089" => "HV low, RD high"
+  "Wobbe=50.307.. nC5=..501 CO2=8003.. C6+=..698 N2=0.." => "C6+ high, CO2 low, nC5 high, Wobbe low"
+  "HV=..100000000000000000000 CH4=18446744073709551616.." => "CH4 low"
 }

@@ -3,6 +3,7 @@ import cli
 import ./analyzer { Analyzer, SampleCount }
 import ./gas { Composition }
 import ./instrument { Instrument, ticks_per_second }
+import ./limits { Limit }
 import ./report { Style }
 import ./sequencer { Sequencer }
 import ./simulator { Fault, Simulator }
@@ -41,16 +42,19 @@ data Options {
   fault: List<(CycleCount, Fault)>,  // spoil a cycle, as in 3=door
   change: List<(CycleCount, Well)>,  // sample another gas from a cycle on, as in 3=rich
   quality: Bool,  // add each sample's heating value, relative density and Wobbe index
+  limit: List<Limit>,  // mark gas that's off spec, as in HV=38..42, and turn on --quality
 }
   where fault.all(((cycle, _)) => cycle <= cycles), "--fault names a cycle after the last",
     change.all(((cycle, _)) => cycle <= cycles), "--change names a cycle after the last",
-    Map.of_pairs(change).size == change.size, "--change names a cycle twice"
+    Map.of_pairs(change).size == change.size, "--change names a cycle twice",
+    Set.of(limit.map(each => each.column)).size == limit.size, "--limit names a column twice"
 
 Options is cli.Cli {
   gas as "--gas",
   drift as "--drift PERCENT",
   fault as "--fault CYCLE=KIND",
-  change as "--change CYCLE=GAS"
+  change as "--change CYCLE=GAS",
+  limit as "--limit NAME=LOW..HIGH"
 }
 
 // The drift grows evenly, from none in the first cycle.
@@ -61,6 +65,10 @@ fn Options.drift_in(self, cycle: Int) -> F64 {
 
 fn Options.faults_in(self, cycle: Int) -> List<Fault> {
   @fault.filter(each => each.0 == cycle).map(each => each.1)
+}
+
+fn Options.style(self) -> Style {
+  Style { shows_quality: @quality or not @limit.is_empty(), limits: @limit }
 }
 
 fn run(options: Options) {
@@ -86,7 +94,7 @@ fn run(options: Options) {
   var machine = Simulator(options.seed, well_gas(options.gas))
   var analyzer = Analyzer(options.backflush.ms() * ticks_per_second / 1000, options.samples)
   changes = Map.of_pairs(options.change)
-  style = Style { shows_quality: options.quality }
+  style = options.style()
   Console.print(report.header(style))
   for number in 1..=options.cycles {
     if changes.get(number) is some(well) { machine.set_sample(well_gas(well)) }

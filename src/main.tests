@@ -240,6 +240,22 @@ test "--quality adds three figures to the header and to each sample" with scenar
   })
 }
 
+test "a sample outside a limit is marked, and a reference row never is" with scenarios {
+  with_tool(() => {
+    arguments = "--cycles 7 --drift 0 --change 3=rich --change 5=lean --limit Wobbe=50..51.41 --limit HV=37.642.. --limit CO2=..19999 --limit C6+=1.."
+    expect output_of(arguments) == """
+      cycle      time  gas        valve    C6+     N2    CH4    CO2   C2H6   C3H8    iC4    nC4    iC5    nC5     HV     RD  Wobbe
+          1   0:17:36  reference 19.20s    984  24785 896511  10149  49418  10159   2953   3044    982   1015
+          2   0:23:06  sample    19.32s    699  15001 919989   8002  40006  11000   2000   2200    601    502 39.257 0.6090 50.306
+          3   0:28:36  sample    19.32s   5997   9000 759967  20002 110011  55002  10001  19008   5003   6009 47.519 0.7642 54.358  off spec: CO2 high, Wobbe high
+          4   0:34:06  sample    19.32s   5997   8997 759979  19999 110007  55003  10001  19007   5002   6008 47.519 0.7642 54.358  off spec: Wobbe high
+          5   0:39:36  sample    19.32s      0   7998 978001   4001   9000   1000      0      0      0      0 37.642 0.5673 49.975  off spec: C6+ low, Wobbe low
+          6   0:45:06  reference 19.32s    984  24786 896498  10151  49427  10159   2952   3044    981   1018
+          7   0:50:36  sample    19.32s      0   7999 978004   3998   8997   1002      0      0      0      0 37.642 0.5673 49.975  off spec: C6+ low, Wobbe low
+      """
+  })
+}
+
 type BackflushMs = Int where 12_000 <= it <= 28_000
 type EarlyCycle = Int where 1 <= it <= 4
 
@@ -298,13 +314,20 @@ test "an option out of range is refused before anything runs" with scenarios {
     "--change 3",
     "--change 3=rich --change 3=lean",
     "--change 3=rich --change 5=lean --change 3=rich",
+    "--limit Wobbe=52..47.2",
+    "--limit wobbe=47..52",
+    "--limit HV=..",
+    "--limit HV=-1..",
+    "--limit CO2=..1.5",
+    "--limit HV=38.. --limit HV=..42",
+    "--quality=yes",
   )
 
   with_tool(() => {
     result = run_command(option)
     expect result.exit_code == 2
       and result.stdout == ""
-      and result.stderr.contains(option.cut(' ').0)
+      and result.stderr.contains(option.cut(' ').0.cut('=').0)
   })
 }
 

@@ -4,10 +4,12 @@ import ./figures { Figures, all_columns, share_columns }
 import ./gas { Composition, million }
 import ./instrument { ticks_per_second }
 import ./integrator { max_peaks }
+import ./limits { Breach, Limit, find_breaches, is_within }
 import ./rejection { Rejection }
 
-// What's printed of the well's gas, besides its shares.
-pub data Style { shows_quality: Bool = false }
+// What's printed of the well's gas, besides its shares. Only figures that are printed are judged.
+pub data Style { shows_quality: Bool = false, limits: List<Limit> = [] }
+  where shows_quality or limits.is_empty()
 
 pub fn header(style: Style = Style {}) -> Text {
   columns = if style.shows_quality { all_columns } else { share_columns }
@@ -30,9 +32,30 @@ fn line(number: Str, time: Str, stream: Str, valve: Str, rest: Str) -> Text {
 }
 
 fn well_cells(composition: Composition, style: Style) -> Text {
+  // The figures that are judged are those that are printed, and they have a mark after them exactly
+  // when one is outside a limit.
+  claim if style.shows_quality {
+    figures = Figures.of(composition)
+    is_on_spec = every limit in style.limits { is_within(figures.get(limit.column), limit) }
+    if is_on_spec {
+      result == figure_cells(figures)
+    } else {
+      result.starts_with(figure_cells(figures) + "  off spec: ")
+    }
+  }
+
   if not style.shows_quality { return share_cells(composition) }
   figures = Figures.of(composition)
+  figure_cells(figures) + mark(find_breaches(figures, style.limits))
+}
+
+fn figure_cells(figures: Figures) -> Text {
   cells(all_columns.map(column => column.format(figures.get(column))))
+}
+
+fn mark(breaches: [Breach]) -> Text {
+  if breaches.is_empty() { return "" }
+  "  off spec: " + breaches.map(each => "{each.column.heading()} {each.side.name}").join(", ")
 }
 
 fn share_cells(composition: Composition) -> Text {
