@@ -36,6 +36,13 @@ pub fn Composition.of(amounts: PerComponent) -> Composition {
     (result.shares[at] * amounts.sum() - amounts[at] * million).abs() < amounts.sum()
   }
 
+  // Each running total, from the left, is the exact one rounded down.
+  claim every count in 0..=component_count {
+    0
+      <= amounts[..count].sum() * million - result.shares[..count].sum() * amounts.sum()
+      < amounts.sum()
+  }
+
   total = amounts.sum()
   var shares = [0; component_count], carry = 0
   for at in 0..component_count {
@@ -43,6 +50,10 @@ pub fn Composition.of(amounts: PerComponent) -> Composition {
     invariant shares[..at].sum() * total + carry == amounts[..at].sum() * million
     invariant every done in 0..at {
       shares[done] >= 0 and (shares[done] * total - amounts[done] * million).abs() < total
+    }
+
+    invariant every count in 0..=at {
+      0 <= amounts[..count].sum() * million - shares[..count].sum() * total < total
     }
 
     due = amounts[at] * million + carry
