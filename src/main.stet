@@ -1,9 +1,10 @@
 // Runs the analyzer on a simulated instrument, and prints a row for each cycle.
 import cli
-import ./analyzer { Analyzer, SampleCount }
+import ./analyzer { Analyzer, Cycle, SampleCount }
 import ./gas { Composition }
 import ./instrument { Instrument, ticks_per_second }
 import ./limits { Limit }
+import ./period { Minutes, Period }
 import ./report { Style }
 import ./sequencer { Sequencer }
 import ./simulator { Fault, Simulator }
@@ -43,6 +44,7 @@ data Options {
   change: List<(CycleCount, Well)>,  // sample another gas from a cycle on, as in 3=rich
   quality: Bool,  // add each sample's heating value, relative density and Wobbe index
   limit: List<Limit>,  // mark gas that's off spec, as in HV=38..42, and turn on --quality
+  period: Minutes?,  // print the samples' mean for each period of this length
 }
   where fault.all(((cycle, _)) => cycle <= cycles), "--fault names a cycle after the last",
     change.all(((cycle, _)) => cycle <= cycles), "--change names a cycle after the last",
@@ -54,7 +56,8 @@ Options is cli.Cli {
   drift as "--drift PERCENT",
   fault as "--fault CYCLE=KIND",
   change as "--change CYCLE=GAS",
-  limit as "--limit NAME=LOW..HIGH"
+  limit as "--limit NAME=LOW..HIGH",
+  period as "--period MINUTES"
 }
 
 // The drift grows evenly, from none in the first cycle.
@@ -72,20 +75,18 @@ fn Options.style(self) -> Style {
 }
 
 fn run(options: Options) {
-  // After the header, each cycle prints one row, which is that cycle's.
+  // After the header, each cycle prints one row, which is that cycle's. The only other lines are
+  // the periods', if they were asked for.
   claim never uses Stdout except [Console.print]
-  claim Analyzer.run_cycle.calls.size == options.cycles
-  claim Console.print.calls.size == options.cycles + 1
+  claim Analyzer.run_cycle.calls.size == options.cycles and print_row.calls.size == options.cycles
+  claim Console.print.calls.size == 1 + options.cycles + print_period.calls.size
+  claim if options.period is none { print_period never called }
   claim before Analyzer.run_cycle(_) {
-    Console.print.calls.size == Analyzer.run_cycle.calls.size + 1
+    print_row.calls.size == Analyzer.run_cycle.calls.size
+      and Console.print.calls.size == 1 + print_row.calls.size + print_period.calls.size
   }
 
-  claim before Console.print(text) {
-    cycles = Analyzer.run_cycle.calls.size
-    cycles == 0 or (last report.row(number, _, _) returned row and number == cycles and row == text)
-  }
-
-  claim before report.row(number, _, cycle) {
+  claim before print_row(number, _, cycle, _) {
     number == Analyzer.run_cycle.calls.size
       and last Analyzer.run_cycle returned ran
       and ran == cycle
@@ -93,6 +94,7 @@ fn run(options: Options) {
 
   var machine = Simulator(options.seed, well_gas(options.gas))
   var analyzer = Analyzer(options.backflush.ms() * ticks_per_second / 1000, options.samples)
+  var open_period = options.period.map(minutes => Period.first(minutes))
   changes = Map.of_pairs(options.change)
   style = options.style()
   Console.print(report.header(style))
@@ -101,8 +103,40 @@ fn run(options: Options) {
     machine.set_drift(options.drift_in(number))
     machine.set_faults(options.faults_in(number))
     cycle = with Instrument = edit machine { analyzer.run_cycle() }
-    Console.print(report.row(number, machine.ticks, cycle, style))
+    if edit open_period is some(period) {
+      second = report.printed_second(machine.ticks)
+      while period.end < second {
+        print_period(period, period.end, style)
+        period = period.next()
+      }
+
+      period.count(second, cycle)
+    }
+
+    print_row(number, machine.ticks, cycle, style)
   }
+
+  if open_period is some(period) {
+    print_period(period, report.printed_second(machine.ticks), style)
+  }
+}
+
+fn print_row(number: Int, ticks: Int, cycle: Cycle, style: Style) {
+  claim Console.print.calls.size == 1
+  claim before Console.print(text) {
+    last report.row(number, ticks, cycle, style) returned row and row == text
+  }
+
+  Console.print(report.row(number, ticks, cycle, style))
+}
+
+fn print_period(period: Period, until: Int, style: Style) {
+  claim Console.print.calls.size == 1
+  claim before Console.print(text) {
+    last report.period_line(period, until, style) returned line and line == text
+  }
+
+  Console.print(report.period_line(period, until, style))
 }
 
 fn main() -> u8 {

@@ -256,6 +256,87 @@ test "a sample outside a limit is marked, and a reference row never is" with sce
   })
 }
 
+test "each period's mean follows its rows, and the last is a part" with scenarios {
+  with_tool(() => {
+    arguments = "--cycles 12 --period 30 --change 9=rich --fault 4=contaminant"
+    expect output_of(arguments) == """
+      cycle      time  gas        valve    C6+     N2    CH4    CO2   C2H6   C3H8    iC4    nC4    iC5    nC5
+          1   0:17:36  reference 19.20s    984  24785 896511  10149  49418  10159   2953   3044    982   1015
+          2   0:23:06  sample    19.32s    699  15001 919993   8001  40006  11001   2000   2200    599    500
+          3   0:28:36  sample    19.32s    699  14999 919995   8003  40008  10999   1999   2198    600    500
+       mean   0:30:00  2 of 2              699  15000 919994   8002  40007  11000   1999   2199    600    500
+          4   0:34:06  sample    19.32s  rejected: 1.52% of the area is unidentified
+          5   0:44:36  reference 19.32s    984  24784 896501  10149  49424  10163   2953   3045    981   1016
+          6   0:50:06  sample    19.74s    699  15000 920002   8000  40000  10997   1999   2200    601    502
+          7   0:55:36  sample    19.74s    698  14997 920014   7996  39998  10997   2000   2200    599    501
+       mean   1:00:00  2 of 3              698  14999 920008   7998  39999  10997   1999   2200    600    502
+          8   1:01:06  sample    19.74s    699  15000 920003   8001  40001  10995   2001   2200    600    500
+          9   1:06:36  sample    19.74s   6000   8999 760006  20002 110000  54980   9998  19000   5003   6012
+         10   1:12:06  reference 19.74s    984  24786 896501  10150  49422  10158   2954   3044    984   1017
+         11   1:17:36  sample    20.26s   5997   8999 759997  20000 110002  55009   9995  19003   4998   6000
+         12   1:23:06  sample    20.26s   5998   9000 759999  19999 110001  55004   9995  19006   4998   6000
+       part   1:23:06  4 of 4             4673  10500 800001  17000  92501  43997   7998  14802   3900   4628
+      """
+  })
+}
+
+test "an empty period gets a line, and a row at a period's end is in it" with scenarios {
+  with_tool(() => {
+    arguments = "--cycles 5 --drift 0 --fault 2=door --period 10 --quality"
+    expect output_of(arguments) == """
+      cycle      time  gas        valve    C6+     N2    CH4    CO2   C2H6   C3H8    iC4    nC4    iC5    nC5     HV     RD  Wobbe
+       mean   0:10:00  0 of 0            no samples
+          1   0:17:36  reference 19.20s    984  24785 896511  10149  49418  10159   2953   3044    982   1015
+       mean   0:20:00  0 of 0            no samples
+          2   0:23:06  sample    19.32s  rejected: the temperature wasn't steady during the run
+       mean   0:30:00  0 of 1            no samples
+          3   0:39:00  reference 19.32s    984  24785 896501  10150  49421  10161   2952   3047    982   1017
+       mean   0:40:00  0 of 0            no samples
+          4   0:44:30  sample    19.32s    699  14999 920012   7998  39999  11000   1997   2197    600    499 39.256 0.6089 50.306
+          5   0:50:00  sample    19.32s    700  14998 920008   8000  40001  10997   1999   2197    599    501 39.257 0.6090 50.306
+       mean   0:50:00  2 of 2              699  14999 920010   7999  40000  10998   1998   2197    600    500 39.256 0.6089 50.306
+      """
+  })
+}
+
+test "a mean is judged by its own figures" with scenarios {
+  with_tool(() => {
+    arguments = "--cycles 7 --drift 0 --fault 2=door --period 25 --change 5=rich --limit Wobbe=47.2..52.5 --limit RD=..0.7"
+    expect output_of(arguments) == """
+      cycle      time  gas        valve    C6+     N2    CH4    CO2   C2H6   C3H8    iC4    nC4    iC5    nC5     HV     RD  Wobbe
+          1   0:17:36  reference 19.20s    984  24785 896511  10149  49418  10159   2953   3044    982   1015
+          2   0:23:06  sample    19.32s  rejected: the temperature wasn't steady during the run
+       mean   0:25:00  0 of 1            no samples
+          3   0:39:00  reference 19.32s    984  24785 896501  10150  49421  10161   2952   3047    982   1017
+          4   0:44:30  sample    19.32s    699  14999 920012   7998  39999  11000   1997   2197    600    499 39.256 0.6089 50.306
+          5   0:50:00  sample    19.32s   5999   9000 760006  20001 110006  54993  10001  18989   5004   6001 47.516 0.7642 54.356  off spec: RD high, Wobbe high
+       mean   0:50:00  2 of 2             3349  11999 840009  14000  75002  32997   5999  10593   2802   3250 43.381 0.6865 52.359
+          6   0:55:30  sample    19.32s   5999   9001 760001  20001 110003  54995  10002  18992   5003   6003 47.517 0.7642 54.357  off spec: RD high, Wobbe high
+          7   1:01:00  sample    19.32s   5998   9000 760006  20000 110007  54994  10000  18989   5004   6002 47.516 0.7642 54.356  off spec: RD high, Wobbe high
+       part   1:01:00  2 of 2             5998   9001 760003  20001 110005  54994  10001  18991   5003   6003 47.516 0.7642 54.356  off spec: RD high, Wobbe high
+      """
+  })
+}
+
+test "a part counts rejections of either gas, and samples that are off spec" with scenarios {
+  with_tool(() => {
+    arguments =
+      "--cycles 8 --gas lean --backflush 24s --fault 6=valve --period 1440 --limit HV=38.."
+    expect output_of(arguments) == """
+      cycle      time  gas        valve    C6+     N2    CH4    CO2   C2H6   C3H8    iC4    nC4    iC5    nC5     HV     RD  Wobbe
+          1   0:17:36  reference 24.00s  rejected: the valve was mistimed, and has been moved to 19.32s
+          2   0:28:06  reference 19.32s    984  24787 896492  10152  49426  10160   2953   3044    984   1018
+          3   0:33:36  sample    19.48s      0   7998 978006   3999   8997   1000      0      0      0      0 37.642 0.5673 49.975  off spec: HV low
+          4   0:39:06  sample    19.48s      0   7998 978008   3998   8997    999      0      0      0      0 37.642 0.5673 49.975  off spec: HV low
+          5   0:44:36  sample    19.48s      0   7997 978006   3998   9000    999      0      0      0      0 37.642 0.5673 49.975  off spec: HV low
+          6   0:50:06  sample    19.48s  rejected: the backflush valve was out of position
+          7   1:00:36  reference 19.48s  rejected: the valve was mistimed, and has been moved to 20.30s
+          8   1:11:06  reference 20.30s    983  24784 896506  10150  49422  10159   2953   3044    982   1017
+       part   1:11:06  3 of 6                0   7997 978007   3998   8998   1000      0      0      0      0 37.642 0.5673 49.975  off spec: HV low
+      """
+  })
+}
+
 type BackflushMs = Int where 12_000 <= it <= 28_000
 type EarlyCycle = Int where 1 <= it <= 4
 
@@ -321,6 +402,9 @@ test "an option out of range is refused before anything runs" with scenarios {
     "--limit CO2=..1.5",
     "--limit HV=38.. --limit HV=..42",
     "--quality=yes",
+    "--period 0",
+    "--period 44641",
+    "--period 1.5",
   )
 
   with_tool(() => {

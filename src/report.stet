@@ -1,10 +1,11 @@
-// The table that the command prints, with a row for each cycle.
+// The table that the command prints, with a row for each cycle and a line for each period.
 import ./analyzer { Cycle }
 import ./figures { Figures, all_columns, share_columns }
 import ./gas { Composition, million }
 import ./instrument { ticks_per_second }
 import ./integrator { max_peaks }
 import ./limits { Breach, Limit, find_breaches, is_within }
+import ./period { Period }
 import ./rejection { Rejection }
 
 // What's printed of the well's gas, besides its shares. Only figures that are printed are judged.
@@ -13,7 +14,12 @@ pub data Style { shows_quality: Bool = false, limits: List<Limit> = [] }
 
 pub fn header(style: Style = Style {}) -> Text {
   columns = if style.shows_quality { all_columns } else { share_columns }
-  line("cycle", "time", "gas", "valve", cells(columns.map(column => "{column.heading()}")))
+  line(
+    "cycle",
+    "time",
+    gas_and_valve("gas", "valve"),
+    cells(columns.map(column => "{column.heading()}")),
+  )
 }
 
 // `ticks` is how long the instrument had been on when the cycle ended.
@@ -24,12 +30,26 @@ pub fn row(number: Int, ticks: Int, cycle: Cycle, style: Style = Style {}) -> Te
     :rejected(reason) => "  rejected: {explain(reason)}"
   }
 
-  line("{number}", clock(ticks), cycle.stream.name, seconds(cycle.backflush_tick), outcome)
+  settings = gas_and_valve(cycle.stream.name, seconds(cycle.backflush_tick))
+  line("{number}", clock(printed_second(ticks)), settings, outcome)
 }
 
-fn line(number: Str, time: Str, stream: Str, valve: Str, rest: Str) -> Text {
-  "{number.pad_start(5)} {time.pad_start(9)}  {stream.pad_end(9)} {valve.pad_start(6)}{rest}"
+// The time that a row prints, which is also what puts its cycle in a period.
+pub fn printed_second(ticks: Int) -> Int { ticks / ticks_per_second }
+
+// `until` is the period's end, or the last cycle's second if that comes first.
+pub fn period_line(period: Period, until: Int, style: Style) -> Text {
+  label = if until < period.end { "part" } else { "mean" }
+  counts = "{period.samples} of {period.samples + period.rejections}"
+  outcome = period.mean().map(mean => well_cells(mean, style)) else "  no samples"
+  line(label, clock(until), counts, outcome)
 }
+
+fn line(label: Str, time: Str, middle: Str, rest: Str) -> Text {
+  "{label.pad_start(5)} {time.pad_start(9)}  {middle.pad_end(16)}{rest}"
+}
+
+fn gas_and_valve(stream: Str, valve: Str) -> Text { "{stream.pad_end(9)} {valve.pad_start(6)}" }
 
 fn well_cells(composition: Composition, style: Style) -> Text {
   // The figures that are judged are those that are printed, and they have a mark after them exactly
@@ -64,9 +84,8 @@ fn share_cells(composition: Composition) -> Text {
 
 fn cells(texts: [Text]) -> Text { texts.map(text => " {text.pad_start(6)}").join("") }
 
-fn clock(ticks: Int) -> Text {
-  whole = ticks / ticks_per_second
-  "{whole / 3600}:{(whole / 60 % 60).zero_pad(2)}:{(whole % 60).zero_pad(2)}"
+fn clock(second: Int) -> Text {
+  "{second / 3600}:{(second / 60 % 60).zero_pad(2)}:{(second % 60).zero_pad(2)}"
 }
 
 fn hundredths(count: Int) -> Text { "{count / 100}.{(count % 100).zero_pad(2)}" }
