@@ -92,6 +92,23 @@ fn run(options: Options) {
       and ran == cycle
   }
 
+  // The periods' lines come in turn from 0:00:00. A row comes after the lines of all the periods
+  // before its own, and before its own period's line.
+  claim before print_period(period, _, _) { is_next_to_print(period, options) }
+  claim before print_row(_, ticks, _, _) {
+    if options.period is some(minutes) {
+      start = print_period.calls.size * 60 * minutes
+      start < ticks / 50 <= start + 60 * minutes
+    }
+  }
+
+  claim if options.period is not none {
+    after print_row(_, _, _, _) returned _ { print_period called }
+  }
+
+  // A period's line is made from the rows that were printed, by the times that they show.
+  claim before print_period(period, _, _) { has_seen_the_rows(period) }
+
   var machine = Simulator(options.seed, well_gas(options.gas))
   var analyzer = Analyzer(options.backflush.ms() * ticks_per_second / 1000, options.samples)
   var open_period = options.period.map(minutes => Period.first(minutes))
@@ -99,6 +116,10 @@ fn run(options: Options) {
   style = options.style()
   Console.print(report.header(style))
   for number in 1..=options.cycles {
+    invariant (open_period is none) == (options.period is none)
+    invariant if open_period is some(period) { is_next_to_print(period, options) }
+    invariant if open_period is some(period) { has_seen_the_rows(period) }
+
     if changes.get(number) is some(well) { machine.set_sample(well_gas(well)) }
     machine.set_drift(options.drift_in(number))
     machine.set_faults(options.faults_in(number))
@@ -106,6 +127,9 @@ fn run(options: Options) {
     if edit open_period is some(period) {
       second = report.printed_second(machine.ticks)
       while period.end < second {
+        invariant is_next_to_print(period, options)
+        invariant has_seen_the_rows(period)
+
         print_period(period, period.end, style)
         period = period.next()
       }
@@ -119,6 +143,21 @@ fn run(options: Options) {
   if open_period is some(period) {
     print_period(period, report.printed_second(machine.ticks), style)
   }
+}
+
+spec fn is_next_to_print(period: Period, options: Options) -> Bool {
+  options.period is some(minutes)
+    and period.start == print_period.calls.size * 60 * minutes
+    and period.end == period.start + 60 * minutes
+}
+
+spec fn has_seen_the_rows(period: Period) -> Bool {
+  period.history.size == print_row.calls.size
+    and every print_row(number, ticks, cycle, _) returned _ {
+      period.history.get(number - 1) is some(seen)
+        and seen.second == ticks / 50
+        and seen.cycle == cycle
+    }
 }
 
 fn print_row(number: Int, ticks: Int, cycle: Cycle, style: Style) {

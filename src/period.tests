@@ -28,7 +28,9 @@ test "nothing carries over to the next period" {
   var period = Period.first(10)
   period.count(1, methane)
   period.count(2, Cycle { ..methane, outcome: :rejected(:drifted) })
-  expect period.next() == Period { start: 600, end: 1200 }
+  next = period.next()
+  expect (next.start, next.end) == (600, 1200)
+  expect (next.samples, next.rejections, next.totals) == (0, 0, [0; component_count])
 }
 
 test "the longest period has room for a sample in every second" {
