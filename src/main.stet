@@ -109,6 +109,10 @@ fn run(options: Options) {
   // A period's line is made from the rows that were printed, by the times that they show.
   claim before print_period(period, _, _) { has_seen_the_rows(period) }
 
+  // Every line is judged by the limits that were given.
+  claim before print_row(_, _, _, style) { style.limits == options.limit }
+  claim before print_period(_, _, style) { style.limits == options.limit }
+
   var machine = Simulator(options.seed, well_gas(options.gas))
   var analyzer = Analyzer(options.backflush.ms() * ticks_per_second / 1000, options.samples)
   var open_period = options.period.map(minutes => Period.first(minutes))

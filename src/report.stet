@@ -24,6 +24,13 @@ pub fn header(style: Style = Style {}) -> Text {
 
 // `ticks` is how long the instrument had been on when the cycle ended.
 pub fn row(number: Int, ticks: Int, cycle: Cycle, style: Style = Style {}) -> Text {
+  claim if cycle.stream is :sample and cycle.outcome is :published(composition) {
+    result.ends_with(well_cells(composition, style))
+  }
+
+  // Reference gas and rejected runs get no quality, and aren't judged.
+  claim if cycle.stream is :reference or cycle.outcome is :rejected(_) { well_cells never called }
+
   outcome = match cycle.outcome {
     :published(composition) if cycle.stream is :reference => share_cells(composition)
     :published(composition) => well_cells(composition, style)
@@ -39,6 +46,13 @@ pub fn printed_second(ticks: Int) -> Int { ticks / ticks_per_second }
 
 // `until` is the period's end, or the last cycle's second if that comes first.
 pub fn period_line(period: Period, until: Int, style: Style) -> Text {
+  // A mean is printed and judged just as a sample is.
+  claim if period.mean() is some(mean) {
+    result.ends_with(well_cells(mean, style))
+  } else {
+    result.ends_with("  no samples")
+  }
+
   label = if until < period.end { "part" } else { "mean" }
   counts = "{period.samples} of {period.samples + period.rejections}"
   outcome = period.mean().map(mean => well_cells(mean, style)) else "  no samples"
