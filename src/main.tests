@@ -1,5 +1,6 @@
 // These tests run the real main on a simulated machine.
 import server/scenarios { CommandResult, run_command, start_command }
+import ./model { Ends, Request }
 
 fn with_tool(scene: fn()) { scenarios.run(main, autostart: false, scene) }
 
@@ -368,6 +369,51 @@ test "with any options, each cycle prints a true composition or a reason" (
       }
     }
   })
+}
+
+fn check_against_model(arguments: Str, request: Request) {
+  plain = output_of(arguments).lines().map(line => "{line}")
+  expect output_of(arguments + request.arguments()) == request.rework(plain).join("\n")
+}
+
+type ColumnAt = Int where 0 <= it < 13
+type ShortPeriod = Int where 1 <= it <= 70
+type EndsGiven = low | high | both
+
+test "with any limits and period, the cycles stay the same and the rest is the model's" (
+  gases: (Well, Well),
+  change_at: EarlyCycle,
+  fault: (EarlyCycle, Fault)?,
+  seed: Int,
+  quality: Bool,
+  drawn: [(ColumnAt, EndsGiven, Well)],
+  minutes: ShortPeriod?,
+) with scenarios {
+  set_time_limit(120s)
+  var arguments =
+    "--cycles 5 --drift 1 --seed {seed} --gas {gases.0.name} --change {change_at}={gases.1.name}"
+  if fault is some((cycle, kind)) { arguments.add(" --fault {cycle}={kind.name}") }
+
+  // Each end is a well's true figure, so the noise puts its samples at it, and just to each side.
+  var ends = Map<Text, Ends>()
+  for (at, given, well) in drawn {
+    figure = model.printed_figures(well_gas(well).shares)[at]
+    ends[model.headings[at]] = Ends {
+      low: if given is :high { "" } else { figure },
+      high: if given is :low { "" } else { figure },
+    }
+  }
+
+  with_tool(() => check_against_model(arguments, Request { quality, limits: ends, minutes }))
+}
+
+test "the shortest and longest periods, and those that a row ends, are the model's" with scenarios {
+  set_time_limit(120s)
+
+  // The fifth row is at 0:50:00, which may be the last.
+  (cycles, minutes) = (each(5, 6), each(1, 49, 50, 44_640))
+  request = Request { quality: false, limits: Map(), minutes }
+  with_tool(() => check_against_model("--cycles {cycles} --drift 0 --fault 2=door", request))
 }
 
 test "a seed repeats its noise" with scenarios {
