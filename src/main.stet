@@ -120,6 +120,9 @@ fn run(options: Options) {
   style = options.style()
   Console.print(report.header(style))
   for number in 1..=options.cycles {
+    // The prover can do without the two counts of lines, but its search is then near its limit.
+    invariant Console.print.calls.size == number + print_period.calls.size
+    invariant print_row.calls.size == number - 1 and Analyzer.run_cycle.calls.size == number - 1
     invariant (open_period is none) == (options.period is none)
     invariant if open_period is some(period) { is_next_to_print(period, options) }
     invariant if open_period is some(period) { has_seen_the_rows(period) }
@@ -131,6 +134,8 @@ fn run(options: Options) {
     if edit open_period is some(period) {
       second = report.printed_second(machine.ticks)
       while period.end < second {
+        // This count shortens the search too.
+        invariant Console.print.calls.size == number + print_period.calls.size
         invariant is_next_to_print(period, options)
         invariant has_seen_the_rows(period)
 
