@@ -1,5 +1,6 @@
 // Runs the analyzer on a simulated instrument, and prints a row for each cycle.
 import cli
+import system
 import ./analyzer { Analyzer, Cycle, SampleCount }
 import ./gas { Composition }
 import ./instrument { Instrument, ticks_per_second }
@@ -187,8 +188,27 @@ fn print_period(period: Period, until: Int, style: Style) {
   Console.print(report.period_line(period, until, style))
 }
 
+// A slip such as `--change 3 rich` leaves a stray word, and cli's message for that names no option.
+fn name_the_option(take problem: cli.Error) -> cli.Error {
+  if problem.reason is not :no_operands { return problem }
+  words = Env.args()
+  for at, word in words {
+    (name, joined_value) = word.cut('=')
+    if name is not "--quality" | "--limit" | "--period" | "--change" { continue }
+    next_at = if name == "--quality" or joined_value is not none { at + 1 } else { at + 2 }
+    if words.get(next_at) is some(next) and not next.starts_with("--") {
+      return cli.invalid(
+        "gas-analyzer",
+        "{system.unquoted_line(name)} is followed by a word too many",
+      )
+    }
+  }
+
+  problem
+}
+
 fn main() -> u8 {
-  options = cli.read<Options>("gas-analyzer") catch e { return cli.report(e) }
+  options = cli.read<Options>("gas-analyzer") catch e { return cli.report(name_the_option(e)) }
   run(options)
   0
 }

@@ -461,6 +461,33 @@ test "an option out of range is refused before anything runs" with scenarios {
   })
 }
 
+test "a stray word is blamed on the option for quality, limits, periods or changes before it"
+    with scenarios {
+  option = each(
+    "--quality yes",
+    "--limit HV 38..42",
+    "--limit=HV=38 42",
+    "--period 5 minutes",
+    "--change 3 rich",
+  )
+  with_tool(() => {
+    name = option.cut(' ').0.cut('=').0
+    expect run_command("--change 1=lean --quality {option} --period 9") == CommandResult {
+      exit_code: 2,
+      stderr: "gas-analyzer: {name} is followed by a word too many (see --help)\n",
+    }
+  })
+}
+
+test "any other stray word is refused as an operand" with scenarios {
+  with_tool(() => {
+    expect run_command("--quality --period 9 --cycles 3 4") == CommandResult {
+      exit_code: 2,
+      stderr: "gas-analyzer: it doesn't take any operands (see --help)\n",
+    }
+  })
+}
+
 test "a reader that goes away ends the tool with 141" with scenarios {
   with_tool(() => {
     process = start_command("--cycles 1")
