@@ -20,3 +20,32 @@ for drift in 30 -30; do
     END { if (NR != 8001) exit 1 }
   ' out
 done
+
+# The longest period, and a little of the next, with a well that turns rich and a rejection. Each
+# line's counts and mean have to be those of its own rows, and each mark has to match its figure.
+"$PROGRAM" --cycles 8200 --samples 1000 --period 44640 --change 4000=rich --fault 100=leak \
+  --limit Wobbe=..51.41 > out
+awk '
+  function wrong() { print "wrong: " $0; failed = 1; exit 1 }
+  NR == 1 || ($3 == "reference" && !/rejected/) { next }
+  /rejected/ { rejected++; next }
+  $3 == "sample" {
+    if (($17 > 51.41) != /  off spec: Wobbe high$/) wrong()
+    samples++
+    for (i = 1; i <= 10; i++) total[i] += $(i + 4)
+    next
+  }
+  {
+    if ($3 != samples || $5 != samples + rejected) wrong()
+    if (($18 > 51.41) != /  off spec: Wobbe high$/) wrong()
+    exact = printed = 0
+    for (i = 1; i <= 10; i++) {
+      exact += total[i]; printed += $(i + 5); total[i] = 0
+      if (printed != int(exact / samples)) wrong()
+    }
+    samples = rejected = 0
+    labels = labels $1 " "
+    if ($1 == "mean" && $2 != "744:00:00") wrong()
+  }
+  END { if (failed || NR != 8203 || labels != "mean part ") exit 1 }
+' out
