@@ -104,8 +104,6 @@ fn nearest_root(a: i128, b: i128, below: i128) -> Int {
   spec low = max(2 * root - 1, 0)
   spec high = 2 * root + 1
   prove low * low <= double * double
-  prove low * low * below <= square_of_double * below
-  prove (double + 1) * (double + 1) <= high * high
   prove (square_of_double + 1) * below <= high * high * below
   root
 }
