@@ -72,3 +72,5 @@ None.
 - `--change` can be given in any order, but not twice for one cycle, even with the same gas, or for
   a cycle after the last. It leaves the reference gas and the noise alone, so a change in a
   reference cycle first shows in the next sample.
+- A wrong use of `--quality`, `--limit`, `--period` or `--change` names the option, even if it's a
+  stray word after it. If `--period` is repeated, the last one counts, as with `--cycles`.

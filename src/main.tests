@@ -131,6 +131,23 @@ test "README.md's example prints what it shows" with scenarios {
   })
 }
 
+test "README.md's example of quality prints what it shows" with scenarios {
+  with_tool(() => {
+    arguments = "--cycles 6 --drift 0 --change 4=rich --period 30 --limit Wobbe=47.2..52.5"
+    expect output_of(arguments) == """
+      cycle      time  gas        valve    C6+     N2    CH4    CO2   C2H6   C3H8    iC4    nC4    iC5    nC5     HV     RD  Wobbe
+          1   0:17:36  reference 19.20s    984  24785 896511  10149  49418  10159   2953   3044    982   1015
+          2   0:23:06  sample    19.32s    699  15001 919989   8002  40006  11000   2000   2200    601    502 39.257 0.6090 50.306
+          3   0:28:36  sample    19.32s    699  15000 919994   8001  40006  11002   1999   2199    599    501 39.257 0.6090 50.306
+       mean   0:30:00  2 of 2              699  15000 919992   8001  40006  11001   2000   2199    600    502 39.257 0.6090 50.306
+          4   0:34:06  sample    19.32s   5997   8997 759979  19999 110007  55003  10001  19007   5002   6008 47.519 0.7642 54.358  off spec: Wobbe high
+          5   0:39:36  sample    19.32s   5997   8998 759977  20001 110008  55002  10000  19005   5003   6009 47.519 0.7642 54.358  off spec: Wobbe high
+          6   0:45:06  reference 19.32s    984  24786 896498  10151  49427  10159   2952   3044    981   1018
+       part   0:45:06  2 of 2             5997   8997 759978  20000 110008  55002  10001  19006   5002   6009 47.519 0.7642 54.358  off spec: Wobbe high
+      """
+  })
+}
+
 test "with no options, twelve cycles follow a drift of 6%" with scenarios {
   with_tool(() => {
     printed = rows("")
