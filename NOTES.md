@@ -1,7 +1,11 @@
 # Notes
 
 ## Open questions
-None.
+- Is it right that `--hold` rejects some samples that its ticket would publish? A held valve may be
+  4% off in a reference run, and a sample's peaks may then move 4% more, which can break rule 5.
+  With `--hold --backflush 18.58s --drift 4 --cycles 3 --gas rich`, 0.3% of the last sample's pentane
+  is flushed backward and counted as C6+. The ticket doesn't name rule 5, so the rule is kept, and
+  such a sample is rejected with `the peaks have moved too far for the held valve`.
 
 ## Rules that must always hold
 1. No sample is injected until the temperature and the pressure are steady.
@@ -21,6 +25,8 @@ None.
 10. A sample or a mean is marked off spec exactly when a figure that it prints is outside a limit.
 11. `--quality`, `--limit` and `--period` never change a cycle's gas, time, valve, shares or
     rejection.
+12. With `--hold`, every row shows the same valve time, and the valve is told to switch at just that
+    time.
 
 ## Other rules
 - The limits for steady conditions and for unidentified area are those in README.md.
@@ -34,10 +40,10 @@ None.
   time, and backward in every reading from then to the run's end, whatever the gas. Its position
   before the injection isn't checked. Only unsteady temperature or pressure comes ahead of this
   reason, and the run still lasts its five minutes.
-- A reference run moves the valve, even if it's then rejected, so long as it was steady, its valve
-  was in position, its signal was on scale with at most 32 peaks and no spike, and nitrogen to
-  propane were found. The valve's range is 12 to 28 seconds, and a run that needs a time outside it
-  is rejected and leaves the valve alone.
+- Without `--hold`, a reference run moves the valve, even if it's then rejected, so long as it was
+  steady, its valve was in position, its signal was on scale with at most 32 peaks and no spike, and
+  nitrogen to propane were found. The valve's range is 12 to 28 seconds, and a run that needs a time
+  outside it is rejected and leaves the valve alone, with or without `--hold`.
 - A reference run is rejected if its valve was over 4% from the right time, if a share is missing or
   over 5% from the certificate, or if its amounts total over 20% from a full loop.
 - A reference row shows what the factory's responses measure, so it differs a little from the
@@ -45,6 +51,14 @@ None.
 - A sample is rejected if it has no methane peak, if a named peak other than C6+ has moved by over
   4% since the last published reference run, early or late, or if its amounts total over 3% from a
   full loop. Exactly 4% passes, and a component with no peak isn't checked.
+- With `--hold`, a reference run whose valve is over 4% off names the time that the valve would
+  otherwise have been moved to. That's an ordinary rejection, and publishing starts again by itself
+  if the columns drift until the held time suits them.
+- With `--hold`, a sample that passes every other check is rejected if the valve switched before
+  8.58% of its pentane peak's time, or after 10.42% of it less 0.86 seconds. That's about 6% early,
+  or 7% to 11% late, just short of where rule 5 would be broken. If it has C6+ but no pentane peak,
+  pentane is taken to have moved twice as far as methane since the reference run. If it has neither,
+  as lean gas does, nothing can go the wrong way, and it isn't checked.
 - Any run is rejected if the detector goes off its scale, gives over 32 peaks, picks up a spike, or
   is still in a peak at the end. The reason that's printed is the first of those that applies.
 - A spike is a jump that's sharper than any peak: five readings in a row whose fourth difference is
@@ -72,5 +86,5 @@ None.
 - `--change` can be given in any order, but not twice for one cycle, even with the same gas, or for
   a cycle after the last. It leaves the reference gas and the noise alone, so a change in a
   reference cycle first shows in the next sample.
-- A wrong use of `--quality`, `--limit`, `--period` or `--change` names the option, even if it's a
-  stray word after it. If `--period` is repeated, the last one counts, as with `--cycles`.
+- A wrong use of `--hold`, `--quality`, `--limit`, `--period` or `--change` names the option, even
+  if it's a stray word after it. If `--period` is repeated, the last one counts, as with `--cycles`.
