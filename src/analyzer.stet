@@ -23,6 +23,7 @@ pub data Cycle { stream: Stream, backflush_tick: BackflushTick, outcome: Outcome
 pub type Analyzer {
   sequencer: Sequencer = Sequencer(),
   backflush_tick: BackflushTick,
+  holds_valve: Bool,  // whether that time was agreed, so that no run may move it
   samples_per_reference: SampleCount,
   calibration: Calibration = factory,
   samples_left: Int = 0,  // before reference gas is due
@@ -33,13 +34,17 @@ pub type Analyzer {
     @backflush_tick == 960 * @calibration.ticks[Int(Component.pentane)] / 10_500
   }
 
-pub fn Analyzer.new(backflush_tick: BackflushTick, samples_per_reference: SampleCount) -> Analyzer {
+pub fn Analyzer.new(
+  backflush_tick: BackflushTick,
+  samples_per_reference: SampleCount,
+  holds_valve: Bool = false,
+) -> Analyzer {
   // The first cycle is of reference gas, so no sample is measured by the factory's figures.
   claim result.samples_left == 0
   claim result.backflush_tick == backflush_tick
   claim result.samples_per_reference == samples_per_reference
 
-  Analyzer { backflush_tick, samples_per_reference }
+  Analyzer { backflush_tick, holds_valve, samples_per_reference }
 }
 
 pub fn Analyzer.run_cycle(edit self) -> Cycle {
@@ -201,10 +206,16 @@ fn Analyzer.analyze_reference(edit self, found: Chromatogram) -> Composition {
 
   // The factory's pattern is used each time, so that one bad calibration can't lead to another.
   named = name_peaks(found.peaks, factory.ticks, @backflush_tick)
-  used_tick = replace(edit @backflush_tick, right_backflush_tick(named))
-  if fit(used_tick, @backflush_tick) is :bad { fail Rejection.valve_mistimed(@backflush_tick) }
+  wanted_tick = right_backflush_tick(named)
+  is_mistimed = fit(@backflush_tick, wanted_tick) is :bad
+  if @holds_valve {
+    if is_mistimed { fail Rejection.held_valve_mistimed(wanted_tick) }
+  } else {
+    @backflush_tick = wanted_tick
+    if is_mistimed { fail Rejection.valve_mistimed(wanted_tick) }
+  }
 
-  // This has to come after the valve is moved, since a late valve's hexane may be what was cut off.
+  // This has to come after the valve is timed, since a late valve's hexane may be what was cut off.
   if found.is_cut_off { fail Rejection.cut_off }
 
   (measured, calibration) = measure_reference(named)

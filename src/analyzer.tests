@@ -12,8 +12,10 @@ fn Rig.new(
   sample: Composition = field_gas,
   backflush_tick: BackflushTick = 960,
   seed: Int = 1,
+  holds_valve: Bool = false,
 ) -> Rig {
-  Rig { analyzer: Analyzer(backflush_tick, 3), machine: Simulator(seed, sample), sample }
+  analyzer = Analyzer(backflush_tick, 3, holds_valve)
+  Rig { analyzer, machine: Simulator(seed, sample), sample }
 }
 
 // Runs a cycle, and holds whatever it publishes against the simulator's truth.
@@ -79,6 +81,13 @@ test "a valve that starts at either end of its range is put right by one run" {
   var rig = Rig(backflush_tick: start)
   expect rig.cycle().outcome == :rejected(:valve_mistimed(corrected))
   expect rig.letters([0.0, 0.0]) == "RS"
+}
+
+test "a held valve that's mistimed stays so, until the columns drift to suit it" {
+  var rig = Rig(backflush_tick: 1050, holds_valve: true)
+  expect rig.cycle().outcome == :rejected(:held_valve_mistimed(966))
+  expect rig.letters([0.0, 0.03, 0.06, 0.07, 0.08]) == "rrRSS"
+  expect rig.analyzer.backflush_tick == 1050
 }
 
 test "pure methane has nothing else" {
@@ -305,6 +314,31 @@ test "a reference run's valve may be 4% from the right time, and is moved either
   }
 
   expect analyzer.backflush_tick == 1000 and analyzer.samples_left == if is_near { 3 } else { 0 }
+}
+
+test "a held valve may be 4% from the right time, and isn't moved either way" {
+  (held, is_near) = each((959, false), (960, true), (1040, true), (1041, false))
+  var analyzer = Analyzer(held, 3, holds_valve: true)
+  found = analyzer.peaks_of(certificate, 1042)
+  if is_near {
+    expect analyzer.analyze_reference(found) == certificate
+  } else {
+    expect analyzer.analyze_reference(found) fails :held_valve_mistimed(1000)
+  }
+
+  expect analyzer.backflush_tick == held and analyzer.samples_left == if is_near { 3 } else { 0 }
+}
+
+test "a mistimed held valve is the reason after one out of range, and ahead of a cut-off peak" {
+  var analyzer = Analyzer(960, 3, holds_valve: true)
+  (too_fast, slow, on_time) = (
+    Chromatogram { ..analyzer.peaks_of(certificate, 600), is_cut_off: true },
+    Chromatogram { ..analyzer.peaks_of(certificate, 1100), is_cut_off: true },
+    Chromatogram { ..analyzer.peaks_of(certificate), is_cut_off: true },
+  )
+  expect analyzer.analyze_reference(too_fast) fails :valve_out_of_range(576)
+  expect analyzer.analyze_reference(slow) fails :held_valve_mistimed(1056)
+  expect analyzer.analyze_reference(on_time) fails :cut_off
 }
 
 test "a sample's methane may move by 4%, and by 2% before reference gas is due" {

@@ -18,4 +18,5 @@ pub type Rejection =
   | off_certificate(Component)
   | valve_out_of_range(tick: Tick)
   | valve_mistimed(new_tick: Tick)
+  | held_valve_mistimed(right_tick: Tick)
   | drifted

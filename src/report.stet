@@ -129,6 +129,7 @@ fn explain(reason: Rejection) -> Text {
     :valve_out_of_range(tick) =>
       "the valve would have to switch at {seconds(tick)}, out of its range"
     :valve_mistimed(tick) => "the valve was mistimed, and has been moved to {seconds(tick)}"
+    :held_valve_mistimed(tick) => "the valve is mistimed, and should switch at {seconds(tick)}"
     :drifted => "the peaks have moved too far since the reference run"
   }
 }

@@ -44,6 +44,7 @@ test explain {
   :unidentified(1_000_000)     => "100.00% of the area is unidentified"
   :wrong_total(1_030_001)      => "the peaks add up to 103.01% of a full loop"
   :valve_mistimed(966)         => "the valve was mistimed, and has been moved to 19.32s"
+  :held_valve_mistimed(966)    => "the valve is mistimed, and should switch at 19.32s"
   :drifted                     => "the peaks have moved too far since the reference run"
 }
 
