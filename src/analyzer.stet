@@ -11,6 +11,7 @@ import ./rejection { Rejection }
 import ./sequencer { BackflushTick, Plan, Sequencer, has_been_steady, has_kept_position }
 import ./valve_timing {
   can_time_valve, fit, is_within, pentane_times_valve, right_backflush_tick, right_tick,
+  splits_cleanly,
 }
 
 pub type SampleCount = Int where it >= 1
@@ -235,7 +236,14 @@ fn Analyzer.analyze_sample(edit self, found: Chromatogram) -> Composition {
 
   is_near = fit(methane.tick, @calibration.ticks[Int(Component.methane)]) is :good
   @samples_left = if is_near { @samples_left - 1 } else { 0 }
-  @calibration.measure_sample(named)
+  measured = @calibration.measure_sample(named)
+
+  // A held valve may have been 4% off already, and with a sample's own 4% that can be too much.
+  if @holds_valve and not splits_cleanly(@backflush_tick, named, @calibration) {
+    fail Rejection.drifted_from_held_valve
+  }
+
+  measured
 }
 
 // Whether a sample's peak is too far from its time in the reference run. The heavies' time follows

@@ -212,6 +212,71 @@ test "the worst drift that a sample is published with does no harm" {
   expect letters.starts_with("S") and letters.ends_with("s")
 }
 
+// Returns a rig that has just published a reference run, with its valve held nearly 4% early or
+// late.
+fn Rig.held_at_the_limit(sample: Composition, percent: Int, sign: Int) -> Rig {
+  right = 9664 * (100 + percent) / 1000
+  held = right + sign * (right * 38 / 1000)
+  var rig = Rig(sample, backflush_tick: held, holds_valve: true)
+  expect rig.letters([F64(percent) / 100.0]) == "R"
+  rig
+}
+
+test "a sample is rejected for its held valve just before that would do harm" {
+  set_time_limit(120s)
+
+  // A late valve can only leak a thousandth of the hexane on fast columns.
+  (percent, sign) = each((-35, -1), (0, -1), (30, -1), (-37, 1), (-30, 1))
+  drift = F64(percent) / 100.0
+  var rig = Rig.held_at_the_limit(field_gas, percent, sign), published = 0, rejected = 0
+  for thousandths in 20..=39 {
+    var later = copy rig
+    cycle = later.cycle(drift - F64(sign * thousandths) / 1000.0 * (1.0 + drift))
+    if cycle.outcome is :published(_) { published += 1 }
+    if cycle.outcome is :rejected(:drifted_from_held_valve) {
+      rejected += 1
+      expect max(later.machine.columns.heavies_leaked, later.machine.columns.pentane_lost) > 0.0007
+    }
+  }
+
+  expect published > 0 and rejected > 0
+}
+
+test "a held valve does no harm to gas that has hexane, but no pentane to time it by" {
+  set_time_limit(120s)
+  (percent, sign) = (each(-35, -33, -20, 0, 25), each(-1, 1))
+  drift = F64(percent) / 100.0
+  hexane_in_methane = Composition.of([700, 0, 999_300, 0, 0, 0, 0, 0, 0, 0])
+  var rig = Rig.held_at_the_limit(hexane_in_methane, percent, sign), letters = ""
+  for thousandths in 0..=56 by 2 {
+    var later = copy rig
+    letters.add(later.letters([drift - F64(sign * thousandths) / 1000.0 * (1.0 + drift)]))
+  }
+
+  expect letters.starts_with("S") and letters.ends_with("s")
+}
+
+type HeldError = Int where -45 <= it <= 45
+type Creep = Int where -40 <= it <= 40
+
+// The valve's error and the columns' steps are in thousandths.
+test "however the columns creep, a held valve stays put and nothing false is published" (
+  percent: Percent,
+  error: HeldError,
+  steps: [(Creep, Fault?); 5],
+  seed: u8,
+) {
+  set_time_limit(120s)
+  held = 966 * (100 + percent) * (1000 + error) / 100_000
+  var rig = Rig(backflush_tick: held, seed: seed, holds_valve: true), drift = F64(percent) / 100.0
+  expect rig.cycle(drift).backflush_tick == held
+  for (creep, fault) in steps {
+    drift += F64(creep) / 1000.0 * (1.0 + drift)
+    rig.machine.set_faults(if fault is some(kind) { [kind] } else { [] })
+    expect rig.cycle(drift).backflush_tick == held
+  }
+}
+
 type RunTick = Int where 1 <= it <= 15_000
 type Offset = Int where -250 <= it <= 250
 type SpikeTicks = Int where 1 <= it <= 5
@@ -356,6 +421,32 @@ test "each of a sample's peaks may move by exactly 4%, and not by a tick more" {
   var analyzer = calibrated(), found = analyzer.peaks_of(field_gas, 1000 + sign * 40)
   expect analyzer.analyze_sample(found) == field_gas
   found.peaks[at].tick += sign
+  expect analyzer.analyze_sample(found) fails :drifted
+}
+
+test "a held valve has to be in the gap that a sample's pentane shows, to the tick" {
+  (held, reference, sample, last_good_tick, step) =
+    each((922, 1000, 1023, 10_745, 1), (655, 657, 638, 6699, -1))
+  var analyzer = Analyzer(held, 3, holds_valve: true)
+  expect analyzer.analyze_reference(analyzer.peaks_of(certificate, reference)) == certificate
+  var found = analyzer.peaks_of(field_gas, sample)
+  found.peaks[9].tick = last_good_tick
+  expect analyzer.analyze_sample(found) == field_gas
+  found.peaks[9].tick += step
+  expect analyzer.analyze_sample(found) fails :drifted_from_held_valve
+}
+
+test "the held valve is a sample's last reason, and none for gas with no hexane or pentane" {
+  var analyzer = Analyzer(922, 3, holds_valve: true)
+  expect analyzer.analyze_reference(analyzer.peaks_of(certificate)) == certificate
+  lean = Composition.of([0, 8000, 978_000, 4000, 9000, 1000, 0, 0, 0, 0])
+  expect analyzer.analyze_sample(analyzer.peaks_of(lean, 1040)) == lean
+
+  var found = analyzer.peaks_of(field_gas, 1040)
+  expect analyzer.analyze_sample(found) fails :drifted_from_held_valve
+  found.peaks[2].area /= 2
+  expect analyzer.analyze_sample(found) fails :wrong_total(_)
+  found.peaks[9].tick += 1
   expect analyzer.analyze_sample(found) fails :drifted
 }
 

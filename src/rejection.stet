@@ -20,3 +20,4 @@ pub type Rejection =
   | valve_mistimed(new_tick: Tick)
   | held_valve_mistimed(right_tick: Tick)
   | drifted
+  | drifted_from_held_valve

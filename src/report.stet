@@ -131,5 +131,6 @@ fn explain(reason: Rejection) -> Text {
     :valve_mistimed(tick) => "the valve was mistimed, and has been moved to {seconds(tick)}"
     :held_valve_mistimed(tick) => "the valve is mistimed, and should switch at {seconds(tick)}"
     :drifted => "the peaks have moved too far since the reference run"
+    :drifted_from_held_valve => "the peaks have moved too far for the held valve"
   }
 }

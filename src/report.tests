@@ -46,6 +46,7 @@ test explain {
   :valve_mistimed(966)         => "the valve was mistimed, and has been moved to 19.32s"
   :held_valve_mistimed(966)    => "the valve is mistimed, and should switch at 19.32s"
   :drifted                     => "the peaks have moved too far since the reference run"
+  :drifted_from_held_valve     => "the peaks have moved too far for the held valve"
 }
 
 // Reads a time such as "19.32s" back as a tick of 20 ms.

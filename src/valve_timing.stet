@@ -1,6 +1,6 @@
 // Works out when the backflush valve should switch: after pentane has left the short column, and
 // before hexane has. Neither can be seen there, but both drift with the peaks that can.
-import ./calibration { factory }
+import ./calibration { Calibration, factory }
 import ./gas { Component }
 import ./matching { NamedPeak, is_in_order, peak_of }
 import ./rejection { Rejection }
@@ -67,6 +67,34 @@ pub proof fn pentane_times_valve(named: [NamedPeak]) {
 // Whether these peaks give a time, and it's from 12 to 28 seconds.
 pub spec fn can_time_valve(named: [NamedPeak]) -> Bool {
   has_landmarks(named) and 600 <= right_tick(named) <= 1400
+}
+
+// Whether a sample's pentane got past the valve and its hexane didn't, to within a thousandth.
+pub fn splits_cleanly(
+  backflush_tick: BackflushTick,
+  named: [NamedPeak],
+  calibration: Calibration,
+) -> Bool {
+  if peak_of(named, :pentane) is some(pentane) { return is_in_gap(backflush_tick, pentane.tick) }
+
+  // A gas with neither has nothing that could go the wrong way.
+  if peak_of(named, :heavies) is none { return true }
+
+  // Pentane drifts up to 1.4 times as far as methane, whose time is also measured more coarsely. So
+  // it's taken to have moved twice as far.
+  methane = peak_of(named, :methane) else return false
+  usual_tick = calibration.ticks[Int(Component.methane)]
+  pentane_tick =
+    calibration.ticks[Int(Component.pentane)] * (2 * methane.tick - usual_tick) / usual_tick
+  is_in_gap(backflush_tick, pentane_tick)
+}
+
+// The gap opens when all but a thousandth of the pentane has left the short column, and closes when
+// a thousandth of the hexane has. Hexane drifts a little more, so it's narrower on faster columns.
+// Each end leaves about 0.25% for the error in the time of pentane's peak.
+fn is_in_gap(backflush_tick: BackflushTick, pentane_tick: Int) -> Bool {
+  858 * pentane_tick <= 10_000 * backflush_tick
+    and 10_000 * (backflush_tick + 43) <= 1042 * pentane_tick
 }
 
 // How well a time still fits the one that it should be.
