@@ -40,6 +40,7 @@ data Options {
   drift: DriftPercent = 6,  // how much slower the columns are by the last cycle
   samples: SampleCount = 4,  // the most samples between reference runs
   backflush: BackflushTime = 19.2s,  // when the valve switches, until it's retimed
+  hold: Bool,  // keep the valve at the --backflush time, and say when it needs resetting
   seed: Int = 1,  // chooses the noise
   fault: List<(CycleCount, Fault)>,  // spoil a cycle, as in 3=door
   change: List<(CycleCount, Well)>,  // sample another gas from a cycle on, as in 3=rich
@@ -115,7 +116,8 @@ fn run(options: Options) {
   claim before print_period(_, _, style) { style.limits == options.limit }
 
   var machine = Simulator(options.seed, well_gas(options.gas))
-  var analyzer = Analyzer(options.backflush.ms() * ticks_per_second / 1000, options.samples)
+  var analyzer =
+    Analyzer(options.backflush.ms() * ticks_per_second / 1000, options.samples, options.hold)
   var open_period = options.period.map(minutes => Period.first(minutes))
   changes = Map.of_pairs(options.change)
   style = options.style()
@@ -194,8 +196,9 @@ fn name_the_option(take problem: cli.Error) -> cli.Error {
   words = Env.args()
   for at, word in words {
     (name, joined_value) = word.cut('=')
-    if name is not "--quality" | "--limit" | "--period" | "--change" { continue }
-    next_at = if name == "--quality" or joined_value is not none { at + 1 } else { at + 2 }
+    is_flag = name is "--hold" | "--quality"
+    if not is_flag and name is not "--limit" | "--period" | "--change" { continue }
+    next_at = if is_flag or joined_value is not none { at + 1 } else { at + 2 }
     if words.get(next_at) is some(next) and not next.starts_with("--") {
       return cli.invalid(
         "gas-analyzer",

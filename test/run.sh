@@ -3,6 +3,7 @@
 set -e
 
 "$PROGRAM" --help | grep -q usage
+"$PROGRAM" --help | grep -q -e '--hold  *keep the valve'
 
 code=0
 "$PROGRAM" --cycles 0 2> err || code=$?
