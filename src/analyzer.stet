@@ -23,16 +23,22 @@ pub data Cycle { stream: Stream, backflush_tick: BackflushTick, outcome: Outcome
 
 pub type Analyzer {
   sequencer: Sequencer = Sequencer(),
-  backflush_tick: BackflushTick,
-  holds_valve: Bool,  // whether that time was agreed, so that no run may move it
+  pub readonly backflush_tick: BackflushTick,
+  pub readonly holds_valve: Bool,  // whether that time was agreed, so that no run may move it
   samples_per_reference: SampleCount,
   calibration: Calibration = factory,
   samples_left: Int = 0,  // before reference gas is due
   was_rejected: Bool = false,
 }
-  // Whenever a sample may be run, the valve is timed by the reference run that will measure it.
+  // Whenever a sample may be run, the valve is timed by the reference run that will measure it, or
+  // is held within 4% of that time.
   claim if @samples_left > 0 {
-    @backflush_tick == 960 * @calibration.ticks[Int(Component.pentane)] / 10_500
+    wanted = 960 * @calibration.ticks[Int(Component.pentane)] / 10_500
+    if @holds_valve {
+      is_within(@backflush_tick, wanted, percent: 4)
+    } else {
+      @backflush_tick == wanted
+    }
   }
 
 pub fn Analyzer.new(
@@ -42,7 +48,7 @@ pub fn Analyzer.new(
 ) -> Analyzer {
   // The first cycle is of reference gas, so no sample is measured by the factory's figures.
   claim result.samples_left == 0
-  claim result.backflush_tick == backflush_tick
+  claim result.backflush_tick == backflush_tick and result.holds_valve == holds_valve
   claim result.samples_per_reference == samples_per_reference
 
   Analyzer { backflush_tick, holds_valve, samples_per_reference }
@@ -63,6 +69,10 @@ pub fn Analyzer.run_cycle(edit self) -> Cycle {
   }
 
   claim result.backflush_tick == old @backflush_tick
+
+  // Nothing moves a held valve, or lets go of it.
+  claim @holds_valve == old @holds_valve
+  claim if @holds_valve { @backflush_tick == old @backflush_tick }
 
   // After a rejection, the columns get five minutes more to clear.
   claim @was_rejected == (result.outcome is :rejected(_))
@@ -108,7 +118,20 @@ pub fn Analyzer.run_cycle(edit self) -> Cycle {
   claim if result.stream is :sample and result.outcome is :published(measured) {
     any Sequencer.run(_, _) returned found {
       named = name_peaks(found.peaks, @calibration.ticks, result.backflush_tick)
-      is_good_sample(named, @calibration) and @calibration.gives(named, measured)
+      is_good_sample(named, @calibration)
+        and @calibration.gives(named, measured)
+        and @suits_valve(named)
+    }
+  }
+
+  // Held or not, the valve never cuts into a published sample's pentane or lets its hexane through,
+  // as far as the time of its own pentane peak shows.
+  claim if result.stream is :sample and result.outcome is :published(_) {
+    any Sequencer.run(_, _) returned found {
+      named = name_peaks(found.peaks, @calibration.ticks, result.backflush_tick)
+      if peak_of(named, :pentane) is some(pentane) {
+        is_between_pentane_and_hexane(result.backflush_tick, pentane.tick)
+      }
     }
   }
 
@@ -121,7 +144,8 @@ pub fn Analyzer.run_cycle(edit self) -> Cycle {
   claim every Sequencer.run(_, _) returned found {
     named = name_peaks(found.peaks, @calibration.ticks, result.backflush_tick)
     is_near = has_methane_within(named, @calibration, percent: 2)
-    if result.stream is :sample and not found.is_cut_off and is_good_sample(named, @calibration) {
+    is_good = is_good_sample(named, @calibration) and @suits_valve(named)
+    if result.stream is :sample and not found.is_cut_off and is_good {
       result.outcome is :published(_)
         and @samples_left == if is_near { old @samples_left - 1 } else { 0 }
     }
@@ -141,11 +165,21 @@ pub fn Analyzer.run_cycle(edit self) -> Cycle {
     @samples_left == @samples_per_reference
   }
 
-  // If a reference run's peaks give a valve time, the valve moves there, even after a rejection.
+  // If a reference run's peaks give a valve time, a valve that isn't held moves there, even after a
+  // rejection.
   claim every Sequencer.run(_, _) returned found {
     named = name_peaks(found.peaks, factory.ticks, result.backflush_tick)
     wanted = if can_time_valve(named) { right_tick(named) } else { result.backflush_tick }
-    if result.stream is :reference { @backflush_tick == wanted }
+    if result.stream is :reference and not @holds_valve { @backflush_tick == wanted }
+  }
+
+  // A held valve that's over 4% from that time rejects the run, with the time as the reason.
+  claim every Sequencer.run(_, _) returned found {
+    named = name_peaks(found.peaks, factory.ticks, result.backflush_tick)
+    is_mistimed = can_time_valve(named) and not was_well_timed(named, result.backflush_tick)
+    if result.stream is :reference and @holds_valve and is_mistimed {
+      result.outcome is :rejected(:held_valve_mistimed(tick)) and tick == right_tick(named)
+    }
   }
 
   // A run that the sequencer rejects keeps its reason, and leaves the valve alone.
@@ -177,6 +211,26 @@ spec fn is_good_sample(named: [NamedPeak], calibration: Calibration) -> Bool {
     and has_peaks_within(named, calibration, percent: 4)
     and not has_excessive_unidentified_area(named)
     and calibration.fills_loop(named, percent: 3)
+}
+
+// A held valve has to be in the gap that a sample's pentane shows. If the sample has C6+ but no
+// pentane, that's taken to have moved twice as far as its methane.
+spec fn Analyzer.suits_valve(self, named: [NamedPeak]) -> Bool {
+  if not @holds_valve { return true }
+  if peak_of(named, :pentane) is some(pentane) {
+    return is_between_pentane_and_hexane(@backflush_tick, pentane.tick)
+  }
+
+  if peak_of(named, :heavies) is none { return true }
+  methane = peak_of(named, :methane) else return false
+  usual = @calibration.ticks[Int(Component.methane)]
+  stretched = @calibration.ticks[Int(Component.pentane)] * (usual + 2 * (methane.tick - usual))
+  usual != 0 and is_between_pentane_and_hexane(@backflush_tick, stretched / usual)
+}
+
+// From 8.58% of the time of pentane's peak, to 10.42% of it less 0.86 seconds.
+spec fn is_between_pentane_and_hexane(backflush_tick: Int, pentane_tick: Int) -> Bool {
+  858 * pentane_tick <= 10_000 * backflush_tick <= 1042 * pentane_tick - 430_000
 }
 
 spec fn has_methane_within(named: [NamedPeak], calibration: Calibration, percent: Int) -> Bool {

@@ -94,6 +94,14 @@ fn run(options: Options) {
       and ran == cycle
   }
 
+  // With --hold, every row has the time that was given, in ticks of 20 ms. That's when the valve is
+  // told to switch, as Analyzer.run_cycle claims. Without it, the valve is never held.
+  claim before print_row(_, _, cycle, _) {
+    if options.hold { cycle.backflush_tick == options.backflush.ms() / 20 }
+  }
+
+  claim before Analyzer.run_cycle(analyzer) { analyzer.holds_valve == options.hold }
+
   // The periods' lines come in turn from 0:00:00. A row comes after the lines of all the periods
   // before its own, and before its own period's line.
   claim before print_period(period, _, _) { is_next_to_print(period, options) }
@@ -126,6 +134,8 @@ fn run(options: Options) {
     // The prover can do without the two counts of lines, but its search is then near its limit.
     invariant Console.print.calls.size == number + print_period.calls.size
     invariant print_row.calls.size == number - 1 and Analyzer.run_cycle.calls.size == number - 1
+    invariant analyzer.holds_valve == options.hold
+    invariant if options.hold { analyzer.backflush_tick == options.backflush.ms() / 20 }
     invariant (open_period is none) == (options.period is none)
     invariant if open_period is some(period) { is_next_to_print(period, options) }
     invariant if open_period is some(period) { has_seen_the_rows(period) }
