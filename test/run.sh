@@ -22,6 +22,19 @@ for drift in 30 -30; do
   ' out
 done
 
+# As many cycles with the valve held, on columns that drift toward its time and then past it. Every
+# row has to show that time, with one stretch of true samples between two of mistimed reference runs.
+"$PROGRAM" --hold --backflush 22s --cycles 8000 --drift 30 --samples 100 > out
+awk '
+  function wrong() { print "wrong: " $0; failed = 1; exit 1 }
+  NR == 1 { next }
+  $4 != "22.00s" { wrong() }
+  /rejected/ && !/reference 22.00s  rejected: the valve is mistimed, and should switch at/ { wrong() }
+  $3 == "sample" && ($5 < 685 || $5 > 715 || $14 < 485 || $14 > 515) { wrong() }
+  { kind = /rejected/ ? "r" : "P"; if (kind != last) stretches = stretches kind; last = kind }
+  END { if (failed || NR != 8001 || stretches !~ /^rPr$/) { print stretches; exit 1 } }
+' out
+
 # The longest period, and a little of the next, with a well that turns rich and a rejection. Each
 # line's counts and mean have to be those of its own rows, and each mark has to match its figure.
 "$PROGRAM" --cycles 8200 --samples 1000 --period 44640 --change 4000=rich --fault 100=leak \
