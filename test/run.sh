@@ -23,7 +23,7 @@ for drift in 30 -30; do
 done
 
 # As many cycles with the valve held, on columns that drift toward its time and then past it. Every
-# row has to show that time, with one stretch of true samples between two of mistimed reference runs.
+# row has to show that time, with one stretch of true samples between two of rejections.
 "$PROGRAM" --hold --backflush 22s --cycles 8000 --drift 30 --samples 100 > out
 awk '
   function wrong() { print "wrong: " $0; failed = 1; exit 1 }
