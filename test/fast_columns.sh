@@ -1,0 +1,37 @@
+#!/bin/sh
+# Tests what the built program, $PROGRAM, says of reference gas on the fastest columns.
+set -e
+
+# Compares a table's last rows with standard input, and all of it with the checksum that comes first.
+expect_table() {
+  checksum=$1
+  shift
+  "$PROGRAM" "$@" > out
+  tail -n 3 out > last
+  diff - last
+  test "$(cksum < out)" = "$checksum"
+}
+
+expect_table "2503656763 23488" --hold --cycles 240 --drift -40 <<END
+  238  39:16:06  reference 19.20s  rejected: the valve would have to switch at 11.66s, out of its range
+  239  39:26:36  reference 19.20s  rejected: the valve would have to switch at 11.62s, out of its range
+  240  39:37:06  reference 19.20s  rejected: the valve would have to switch at 11.58s, out of its range
+END
+
+expect_table "3282746248 25064" --cycles 240 --drift -40 <<END
+  238  22:36:06  reference 12.04s  rejected: the valve would have to switch at 11.66s, out of its range
+  239  22:46:36  reference 12.04s  rejected: the valve would have to switch at 11.62s, out of its range
+  240  22:57:06  reference 12.04s  rejected: the valve would have to switch at 11.58s, out of its range
+END
+
+expect_table "2531897047 3420" --cycles 32 --drift -40 --samples 1 <<END
+   30   3:02:06  reference 12.58s  rejected: the valve was mistimed, and has been moved to 12.08s
+   31   3:12:36  reference 12.08s  rejected: the valve would have to switch at 11.84s, out of its range
+   32   3:23:06  reference 12.08s  rejected: the valve would have to switch at 11.58s, out of its range
+END
+
+expect_table "3318445098 3336" --hold --cycles 33 --drift -40 <<END
+   31   5:02:36  reference 19.20s  rejected: the valve is mistimed, and should switch at 12.08s
+   32   5:13:06  reference 19.20s  rejected: the valve would have to switch at 11.82s, out of its range
+   33   5:23:36  reference 19.20s  rejected: the valve would have to switch at 11.58s, out of its range
+END
