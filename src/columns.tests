@@ -1,4 +1,7 @@
+import ./calibration { factory }
 import ./gas { certificate }
+import ./integrator { Peak }
+import ./matching { name_peaks }
 
 const tick_seconds = 0.02
 
@@ -49,4 +52,24 @@ test "the valve's time doesn't change how much gas comes out" {
     chromatogram(edit first, each(12, 16, 24)),
     math.sum(chromatogram(edit second, 20)),
   )
+}
+
+test "at any drift, the reference gas's peaks get their names, however their times are rounded" {
+  // The integrator rounds a time by up to five ticks, and this allows one more for the noise. Each
+  // peak is expected by its neighbor, so it's worst if they're rounded in opposite directions.
+  error = each(-6, 6)
+  lights = Component.all[1..]
+  for hundredths in -4000..=4000 {
+    columns = Columns { drift: F64(hundredths) / 10_000.0 }
+    peaks = lights.map(component => {
+      seconds = physics(component).total_seconds * columns.stretch(component)
+      tick = (seconds / tick_seconds).round().to_int() else panic("a time is finite")
+      Peak {
+        tick: if Int(component) % 2 == 0 { tick + error } else { tick - error },
+        area: certificate.share(component),
+      }
+    })
+
+    expect name_peaks(peaks, factory.ticks, 960).filter_map(each => each.component) == lights
+  }
 }

@@ -1,5 +1,5 @@
 #!/bin/sh
-# Tests what the built program, $PROGRAM, says of reference gas on the fastest columns.
+# Tests what the built program, $PROGRAM, says of reference gas on columns of any age.
 set -e
 
 # Compares a table's last rows with standard input, and all of it with the checksum that comes first.
@@ -35,3 +35,25 @@ expect_table "3318445098 3336" --hold --cycles 33 --drift -40 <<END
    32   5:13:06  reference 19.20s  rejected: the valve would have to switch at 11.82s, out of its range
    33   5:23:36  reference 19.20s  rejected: the valve would have to switch at 11.58s, out of its range
 END
+
+# Every drift, in steps of 0.01%, with a valve that's as early as can be, usual, and right for the
+# slowest columns. The gas is good, so only the valve's time or the run's length can be at fault.
+# The time that a row names has to be within about 2% of pentane's, which is 19.33s on new columns.
+for backflush in 12s 19.2s 27s; do
+  for drift in -40 40; do
+    "$PROGRAM" --hold --backflush "$backflush" --cycles 4001 --drift "$drift" --samples 1 > out
+    awk -v last_drift="$drift" '
+      function wrong() { print "wrong: " $0; failed = 1 }
+      $3 != "reference" || !/rejected/ { next }
+      { drift = last_drift * ($1 - 1) / 4000 }
+      /a peak was still arriving/ { if (drift < 34) wrong(); next }
+      !/should switch at|would have to switch at/ { wrong(); next }
+      {
+        sub(/s, out of its range$/, "")
+        ratio = $NF / (19.33 * (1 + drift / 100))
+        if (ratio < 0.979 || ratio > 1.021) wrong()
+      }
+      END { if (failed || NR != 4002) exit 1 }
+    ' out
+  done
+done
