@@ -27,6 +27,8 @@
     rejection.
 12. With `--hold`, every row shows the same valve time, and the valve is told to switch at just that
     time.
+13. At any drift that the command allows, reference gas with no fault is never said to lack a
+    component from nitrogen to propane, or to have unidentified area.
 
 ## Other rules
 - The limits for steady conditions and for unidentified area are those in README.md.

@@ -70,6 +70,7 @@ test "at any drift, the reference gas's peaks get their names, however their tim
       }
     })
 
-    expect name_peaks(peaks, factory.ticks, 960).filter_map(each => each.component) == lights
+    named = name_peaks(peaks, factory.ticks, 960, :reference)
+    expect named.filter_map(each => each.component) == lights
   }
 }

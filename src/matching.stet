@@ -1,9 +1,15 @@
 // Names peaks by their order and their relative timing.
 import ./gas { Component, PerComponent }
+import ./instrument { Stream }
 import ./integrator { Peak }
 
-// A peak may be a fortieth early or late. Neighboring components are at least a tenth apart.
-const window_divisor = 40
+// How early or late a peak may be, in thousandths. Neighboring components are at least a tenth
+// apart. A sample's pattern is recent, but reference gas has the factory's. On the fastest columns,
+// that can be 2.3% off from one peak to the next, and rounding their times adds up to 0.6%.
+table window(stream: Stream) -> Int {
+  :sample    => 25
+  :reference => 30
+}
 
 // A peak, with the one component that it's assigned to, if any.
 pub data NamedPeak { peak: Peak, component: Component? }
@@ -11,7 +17,12 @@ pub data NamedPeak { peak: Peak, component: Component? }
 // `pattern` has the tick at which each light component once arrived, and only its ratios matter.
 // Methane is natural gas's largest peak, so that sets the scale. Each later component is expected
 // by the last one that was found, since heavier components drift more than lighter ones.
-pub fn name_peaks(peaks: [Peak], pattern: PerComponent, backflush_tick: Int) -> List<NamedPeak> {
+pub fn name_peaks(
+  peaks: [Peak],
+  pattern: PerComponent,
+  backflush_tick: Int,
+  stream: Stream,
+) -> List<NamedPeak> {
   // No peak is lost, changed or counted twice.
   claim result.size == peaks.size and every at in 0..peaks.size { result[at].peak == peaks[at] }
 
@@ -35,11 +46,12 @@ pub fn name_peaks(peaks: [Peak], pattern: PerComponent, backflush_tick: Int) -> 
 
     // A very late valve puts the heavies' window among the light peaks, which are needed to move
     // it.
-    if component is :heavies and not is_ahead_of(due, pattern[position + 1] * seen / expected) {
+    if component is :heavies
+        and not is_ahead_of(due, pattern[position + 1] * seen / expected, stream) {
       continue
     }
 
-    at = next + (find_nearest(peaks[next..], due) else continue)
+    at = next + (find_nearest(peaks[next..], due, stream) else continue)
     named[at].component = component
     next = at + 1
     if position >= Int(Component.methane) { (seen, expected) = (peaks[at].tick, pattern[position]) }
@@ -62,14 +74,14 @@ pub spec fn is_in_order(named: [NamedPeak]) -> Bool {
 fn heavies_tick(backflush_tick: Int) -> Int { backflush_tick * 5 / 4 }
 
 // Whether one window ends before another begins.
-fn is_ahead_of(due: Int, later_due: Int) -> Bool {
-  due * (window_divisor + 1) < later_due * (window_divisor - 1)
+fn is_ahead_of(due: Int, later_due: Int, stream: Stream) -> Bool {
+  due * (1000 + window(stream)) < later_due * (1000 - window(stream))
 }
 
 // Returns the position of the nearest peak that's in the window. A tie goes to the earlier one.
-fn find_nearest(peaks: [Peak], due: Int) -> Int? {
+fn find_nearest(peaks: [Peak], due: Int, stream: Stream) -> Int? {
   at = try peaks.find_min_by(peak => (peak.tick - due).abs())
-  if (peaks[at].tick - due).abs() * window_divisor <= due { at } else { none }
+  if (peaks[at].tick - due).abs() * 1000 <= due * window(stream) { at } else { none }
 }
 
 pub fn peak_of(named: [NamedPeak], component: Component) -> Peak? {
