@@ -1,0 +1,14 @@
+#!/bin/sh
+# Tests tables of six weeks and more from the built program, $PROGRAM.
+set -e
+
+# The time passes 1,000 hours, and every line has to end where the header does.
+"$PROGRAM" --cycles 11000 --period 44640 > out
+grep -e '^cycle' -e '^    1 ' -e '^10907' -e '^ mean' out | cut -c 1-42 > picked
+diff - picked <<END
+cycle        time  gas        valve    C6+
+    1     0:17:36  reference 19.20s    984
+ mean   744:00:00  6491 of 6491        699
+10907  1000:00:36  sample    20.48s    700
+END
+test "$(awk '{ print length }' out | sort -u)" = 105
