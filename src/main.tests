@@ -640,3 +640,48 @@ test "a reader that goes away ends the tool with 141" with scenarios {
     expect process.wait_for_exit(1m) == 141
   })
 }
+
+// Returns the positions just after each of a line's words.
+fn word_ends(line: Str) -> List<Int> {
+  List
+    .filled_by(line.size, at => at + 1)
+    .filter(end => line[end - 1] != ' ' and (end == line.size or line[end] == ' '))
+}
+
+type Digits = Int where 1 <= it <= 13  // A longer table's count of ticks would overflow.
+type Leading = Int where 1 <= it <= 9
+
+// A cycle takes under an hour, so the tables that are tried here can last an hour for each.
+test "in a table of any length, every column lines up with its heading" (
+  digits: Digits,
+  leading: Leading,
+  well: Well,
+  quality: Bool,
+) {
+  cycles = each(leading * 10.pow(digits - 1), 10.pow(digits) - 1)
+  number = each(1, cycles.ceil_div(2), cycles)
+  second = number * each(330, 3599)
+  style =
+    Options { cycles, hold: false, fault: [], change: [], quality, limit: [], period: none }.style()
+
+  header = report.header(style)
+  gas_at = header.find_bytes("gas") else panic("there's a heading for the gas")
+  ends = word_ends(header)
+  expect ends[0] == max(digits, 5) and ends[1] == ends[0] + 1 + max(digits, 3) + ":00:00".size
+
+  // The gas and a period's counts line up on the left, and everything else on the right.
+  sample = Cycle { stream: :sample, backflush_tick: 960, outcome: :published(well_gas(well)) }
+  row = report.row(number, 50 * second, sample, style)
+  expect row[gas_at..].starts_with("sample")
+  expect word_ends(row)[..2] == ends[..2] and word_ends(row)[3..] == ends[3..]
+
+  // The longest period holds about 8,000 cycles.
+  var period = Period.first(44_640)
+  for _ in 0..each(1, 10_000) { period.count(1, sample) }
+  line = report.period_line(period, second, style)
+  expect line[gas_at..].starts_with("{period.samples} of ")
+  expect word_ends(line)[..2] == ends[..2] and word_ends(line)[5..] == ends[4..]
+
+  rejected = report.row(number, 50 * second, Cycle { ..sample, outcome: :rejected(:spike) }, style)
+  expect rejected[..ends[3]] == row[..ends[3]]
+}

@@ -130,6 +130,9 @@ pub fn Sequencer.run(edit self, plan: Plan) -> Chromatogram {
     Instrument.read.calls.size == 15_000 - plan.backflush_tick
   }
 
+  // With its wait, a run takes under an hour, which is what the table's time column has room for.
+  claim Instrument.read.calls.size < 180_000
+
   // The short column stays reversed to the run's end, and is then ready for the next one.
   claim after Instrument.forward() returned _ { Instrument.read never called }
   claim after Instrument.backflush() returned _ { Instrument.forward called }
@@ -220,7 +223,10 @@ inline fn Sequencer.tick(edit self) -> Readings {
 // Returns after so many steady readings in a row. It gives up at the first unsteady one that comes
 // after the longest wait.
 fn Sequencer.wait_until_steady(edit self, needed: Int) {
+  require needed >= 0
+
   claim if succeeds { has_been_steady(needed) }
+  claim Instrument.read.calls.size <= max_wait_ticks + needed
 
   var steady = 0, waited = 0
   while steady < needed {
