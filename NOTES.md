@@ -29,6 +29,7 @@
     time.
 13. At any drift that the command allows, reference gas with no fault is never said to lack a
     component from nitrogen to propane, or to have unidentified area.
+14. In a table of any length, every column lines up with its heading.
 
 ## Other rules
 - The limits for steady conditions and for unidentified area are those in README.md.

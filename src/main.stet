@@ -73,7 +73,7 @@ fn Options.faults_in(self, cycle: Int) -> List<Fault> {
 }
 
 fn Options.style(self) -> Style {
-  Style { shows_quality: @quality or not @limit.is_empty(), limits: @limit }
+  Style { shows_quality: @quality or not @limit.is_empty(), limits: @limit, cycles: @cycles }
 }
 
 fn run(options: Options) {

@@ -8,13 +8,17 @@ import ./limits { Breach, Limit, find_breaches, is_within }
 import ./period { Period }
 import ./rejection { Rejection }
 
-// What's printed of the well's gas, besides its shares. Only figures that are printed are judged.
-pub data Style { shows_quality: Bool = false, limits: List<Limit> = [] }
-  where shows_quality or limits.is_empty()
+// How the table is laid out, and what's printed of the well's gas besides its shares. Only figures
+// that are printed are judged.
+pub data Style {
+  shows_quality: Bool = false,
+  limits: List<Limit> = [],
+  cycles: Int = 1,  // the table's length, which its first two columns need room for
+} where shows_quality or limits.is_empty()
 
 pub fn header(style: Style = Style {}) -> Text {
   columns = if style.shows_quality { all_columns } else { share_columns }
-  line(
+  style.line(
     "cycle",
     "time",
     gas_and_valve("gas", "valve"),
@@ -38,7 +42,7 @@ pub fn row(number: Int, ticks: Int, cycle: Cycle, style: Style = Style {}) -> Te
   }
 
   settings = gas_and_valve(cycle.stream.name, seconds(cycle.backflush_tick))
-  line("{number}", clock(printed_second(ticks)), settings, outcome)
+  style.line("{number}", clock(printed_second(ticks)), settings, outcome)
 }
 
 // The time that a row prints, which is also what puts its cycle in a period.
@@ -56,11 +60,14 @@ pub fn period_line(period: Period, until: Int, style: Style) -> Text {
   label = if until < period.end { "part" } else { "mean" }
   counts = "{period.samples} of {period.samples + period.rejections}"
   outcome = period.mean().map(mean => well_cells(mean, style)) else "  no samples"
-  line(label, clock(until), counts, outcome)
+  style.line(label, clock(until), counts, outcome)
 }
 
-fn line(label: Str, time: Str, middle: Str, rest: Str) -> Text {
-  "{label.pad_start(5)} {time.pad_start(9)}  {middle.pad_end(16)}{rest}"
+fn Style.line(self, label: Str, time: Str, middle: Str, rest: Str) -> Text {
+  // A cycle takes under an hour, so the hours never have more digits than the cycles do.
+  digits = "{@cycles}".size
+  (label_width, time_width) = (max(digits, 5), max(digits, 3) + ":00:00".size)
+  "{label.pad_start(label_width)} {time.pad_start(time_width)}  {middle.pad_end(16)}{rest}"
 }
 
 fn gas_and_valve(stream: Str, valve: Str) -> Text { "{stream.pad_end(9)} {valve.pad_start(6)}" }
