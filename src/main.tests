@@ -473,6 +473,26 @@ test "a sample whose pentane a held valve would cut into is rejected, unless it 
   })
 }
 
+test "a held valve's rejection of a sample is followed by the time to reset it to" with scenarios {
+  with_tool(() => {
+    expect rows("--hold --cycles 4 --gas rich --backflush 18.56s --drift 4") == [
+      "    1   0:17:36  reference 18.56s    984  24785 896511  10149  49418  10159   2953   3044    982   1015",
+      "    2   0:23:06  sample    18.56s   5998   9001 759984  20000 110007  55000   9998  19003   5003   6006",
+      "    3   0:28:36  sample    18.56s  rejected: the peaks have moved too far for the held valve",
+      "    4   0:39:06  reference 18.56s  rejected: the valve is mistimed, and should switch at 20.08s",
+    ]
+  })
+}
+
+test "a run that ends during pentane's tail is rejected" with scenarios {
+  with_tool(() => {
+    expect rows("--hold --cycles 2 --drift 36 --backflush 26.2s") == [
+      "    1   0:17:36  reference 26.20s  rejected: the valve is mistimed, and should switch at 19.32s",
+      "    2   0:28:06  reference 26.20s  rejected: a peak was still arriving when the run ended",
+    ]
+  })
+}
+
 type BackflushMs = Int where 12_000 <= it <= 28_000
 type EarlyCycle = Int where 1 <= it <= 4
 

@@ -12,3 +12,8 @@ cycle        time  gas        valve    C6+
 10907  1000:00:36  sample    20.48s    700
 END
 test "$(awk '{ print length }' out | sort -u)" = 105
+
+# In the last run's last seconds, the noise happens to climb as steeply as the foot of a peak.
+"$PROGRAM" --cycles 23721 > out
+if grep rejected out; then exit 1; fi
+tail -n 1 out | grep -q '^23721  2174:37:36  reference 20.48s '
