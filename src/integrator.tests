@@ -101,6 +101,35 @@ test "a peak that the run's end cuts off is noted, and the earlier ones are kept
   expect found.is_cut_off and found.peaks.map(peak => peak.tick) == [5000]
 }
 
+type LastTicks = Int where 1 <= it <= 500
+type FaintCounts = Int where 0 <= it <= 16  // The least slope that starts a peak is 12 a second.
+
+test "nothing as faint as noise cuts off a run, however steep it is" (
+  from_end: LastTicks,
+  length: LastTicks,
+  counts: FaintCounts,
+  seed: u8,
+) {
+  var signal = draw([Bump { tick: 5000, width: 100, area: 1_000_000 }], noise: 10.0, seed: seed)
+  from = run_ticks - from_end
+  for edit reading in signal[from..min(from + length, run_ticks)] { reading += counts }
+  found = integrate(signal)
+  expect not found.is_cut_off and found.peaks[0].tick == 5000
+}
+
+type PentaneParts = Int where 15 <= it <= 10_000
+
+test "a pentane peak of 15 parts or more is measured or cuts off the run, and is never just lost" (
+  from_end: u16,
+  parts: PentaneParts,
+  seed: u8,
+) {
+  // This is as broad as pentane gets, on the slowest columns.
+  pentane = Bump { tick: run_ticks - Int(from_end) % 1500, width: 130, area: 1500 * parts }
+  found = integrate(draw([pentane], noise: 10.0, seed: seed))
+  expect found.is_cut_off or found.peaks.any(peak => peak.area > pentane.area / 2)
+}
+
 test "32 peaks fit, and 33 are a flaw" {
   bumps = List.filled_by(33, at => Bump { tick: 500 + 400 * at, width: 30, area: 1_000_000 })
   expect_peaks(draw(bumps[..32]), bumps[..32], 1)
