@@ -63,7 +63,8 @@
   pentane is taken to have moved twice as far as methane since the reference run. If it has neither,
   as lean gas does, nothing can go the wrong way, and it isn't checked.
 - Any run is rejected if the detector goes off its scale, gives over 32 peaks, picks up a spike, or
-  is still in a peak at the end. The reason that's printed is the first of those that applies.
+  is still in a peak at the end that has risen by over 30 counts. The reason that's printed is the
+  first of those that applies.
 - A spike is a jump that's sharper than any peak: five readings in a row whose fourth difference is
   over 1,200 counts. One reading that stands out by about 300 is enough, or a step of about 600.
 - A component with no peak is published as 0. Unidentified area within the limit is left out.

@@ -22,6 +22,10 @@ const lead_bunches = 10
 // Six flat seconds end a cluster. That's longer than the top of the broadest peak.
 const quiet_bunches = 30
 
+// Noise can start a cluster, but rises by only about 10 counts. So one that's still open when the
+// run ends has to have risen by over 30, which is about six parts per million of pentane.
+const max_faint_rise = 30 * 2 * level_reach * bunch_ticks
+
 const history_size = 32  // This has to exceed level_reach + lead_bunches + slope_reach.
 pub const max_peaks = 32
 
@@ -29,7 +33,8 @@ pub const max_peaks = 32
 pub type Area = Int where 1 <= it <= run_ticks * full_scale
 pub data Peak { tick: Tick, area: Area }
 
-// A run's peaks, in order of time. If it ended during a cluster, it's cut off, and lacks that one.
+// A run's peaks, in order of time. If it ended during a cluster, it lacks that one, and it's cut
+// off unless the cluster was faint.
 pub data Chromatogram { peaks: List<Peak>, is_cut_off: Bool }
 
 // Why a signal's peaks can't be trusted.
@@ -49,6 +54,7 @@ pub type Integrator {
   phase: Phase = :baseline,
   flat_bunches: Int = 0,
   cluster_start: Point = Point {},
+  cluster_top: Int = 0,  // its highest level so far
   cluster_end: Int = 0,  // of the last cluster
   peak_start: Point = Point {},
   apex: Point = Point {},
@@ -81,7 +87,8 @@ pub fn Integrator.finish(self) -> Chromatogram {
   // A step or a dip in the baseline can leave a span that has no area above it.
   spans = @spans[..@first_in_cluster].filter(span => span.area > 0)
   peaks = spans.map(span => Peak { tick: span.apex * bunch_ticks, area: span.area })
-  Chromatogram { peaks, is_cut_off: @phase is not :baseline }
+  is_cut_off = @phase is not :baseline and @cluster_top - @cluster_start.level > max_faint_rise
+  Chromatogram { peaks, is_cut_off }
 }
 
 pub spec fn Integrator.went_off_scale(self) -> Bool { @flaw == :off_scale }
@@ -112,8 +119,12 @@ fn Integrator.end_bunch(edit self) {
     @follow_cluster(@point(at), slope)
   } else if slope > slope_threshold {
     @cluster_start = @point(max(at - lead_bunches, @cluster_end))
+    @cluster_top = @cluster_start.level
     @start_peak(@cluster_start, @point(at))
   }
+
+  // This doesn't trail the signal, or it would miss a peak that begins in a run's last moment.
+  @cluster_top = max(@cluster_top, @point(@bunches - level_reach).level)
 }
 
 fn Integrator.start_peak(edit self, start: Point, here: Point) {

@@ -101,6 +101,21 @@ test "a peak that the run's end cuts off is noted, and the earlier ones are kept
   expect found.is_cut_off and found.peaks.map(peak => peak.tick) == [5000]
 }
 
+test "a rise of over 30 counts cuts off a run, even if it has fallen again or only just begun" {
+  (from_end, length) = each((200, 200), (200, 40), (40, 40))
+  counts = each(30, 31)
+  var signal = List<Counts>.filled(run_ticks, 1000)
+  for edit reading in signal[run_ticks - from_end..][..length] { reading += counts }
+  expect integrate(signal) == Chromatogram { peaks: [], is_cut_off: counts == 31 }
+}
+
+test "an earlier peak doesn't make a faint rise at the end count" {
+  var signal = draw([Bump { tick: 14_000, width: 30, area: 1_000_000 }])
+  for edit reading in signal[run_ticks - 100..] { reading += 20 }
+  found = integrate(signal)
+  expect not found.is_cut_off and found.peaks.map(peak => peak.tick) == [14_000]
+}
+
 type LastTicks = Int where 1 <= it <= 500
 type FaintCounts = Int where 0 <= it <= 16  // The least slope that starts a peak is 12 a second.
 
@@ -202,15 +217,22 @@ fn plain_cluster(
   peaks
 }
 
+// Whether the mean of any 0.8 seconds from here on is over 30 counts above this one's.
+fn plain_has_risen(signal: [Counts], start: Int) -> Bool {
+  positions(start, signal.size / 10 - 1)
+    .any(at => plain_level(signal, at) - plain_level(signal, start) > 30 * 40)
+}
+
 fn plain_integrate(signal: [Counts]) -> Chromatogram {
   directions = plain_directions(signal)
   var peaks = List<Peak>(), done = 0
   while directions[done..].find(1) is some(offset) {
     rise = done + offset
+    start = max(rise - 10, done)
     end = positions(rise + 30, directions.size)
         .first_where(at => directions[at - 29..=at].all(direction => direction == 0))
-      else return Chromatogram { peaks, is_cut_off: true }
-    peaks.append(plain_cluster(signal, directions, max(rise - 10, done), rise, end))
+      else return Chromatogram { peaks, is_cut_off: plain_has_risen(signal, start) }
+    peaks.append(plain_cluster(signal, directions, start, rise, end))
     done = end
   }
 
