@@ -1,6 +1,7 @@
 import ./gas { PerComponent, certificate }
-import ./instrument { Instrument, Power, Readings }
-import ./integrator { Area, Peak }
+import ./instrument { Counts, Instrument, Power, Readings, run_ticks }
+import ./integrator { Area, Integrator, Peak }
+import ./quality { Quality }
 import ./simulator { Fault, Simulator }
 
 const field_gas = Composition.of([700, 15_000, 920_000, 8000, 40_000, 11_000, 2000, 2200, 600, 500])
@@ -320,6 +321,14 @@ Spiked is Instrument {
   }
 }
 
+// Runs a cycle with counts added to some of its readings.
+fn Rig.spiked_cycle(edit self, from: Int, ticks: Int, counts: Int) -> Cycle {
+  var spiked = Spiked { machine: @machine, from, ticks, counts }
+  cycle = with Instrument = edit spiked { @analyzer.run_cycle() }
+  @machine = take spiked.machine
+  cycle
+}
+
 test "wherever a spike falls, in either gas, every sample that's published is true" (
   stream: Stream,
   anywhere: RunTick,
@@ -335,14 +344,115 @@ test "wherever a spike falls, in either gas, every sample that's published is tr
   // A spike does the most harm on a peak, so it's tried near each one.
   for from in start.analyzer.calibration.ticks.map(tick => tick + offset) + [anywhere] {
     var rig = copy start
-    var spiked = Spiked { machine: take rig.machine, from, ticks, counts }
-    cycle = with Instrument = edit spiked { rig.analyzer.run_cycle() }
-    rig.machine = take spiked.machine
-    :published(measured) = cycle.outcome else continue
+    :published(measured) = rig.spiked_cycle(from, ticks, counts).outcome else continue
 
     // A spoiled reference run would show in the sample after it.
     if stream is :sample { expect_close(measured, field_gas) } else { _ = rig.cycle() }
   }
+}
+
+// The next three tests keep README.md's figures for a step in the baseline true.
+
+// Holds a sample of pipeline gas to those figures, and returns the errors in its methane, in the
+// worst of its other shares, and in thousandths of its HV.
+fn expect_within_step_error(measured: Composition) -> [Int; 3] {
+  var errors = Component.all.map(each => (measured.share(each) - field_gas.share(each)).abs())
+  methane = errors.remove(Int(Component.methane))
+  other = errors.max() else panic("there are other components")
+  heating_value = (Quality.of(measured).heating_value - Quality.of(field_gas).heating_value).abs()
+  expect methane <= 1100 and other <= 700 and heating_value <= 60
+  [methane, other, heating_value]
+}
+
+test "a step of 350 counts at 178 seconds passes, and adds a quarter to iC5" {
+  var rig = Rig()
+  expect rig.letters([0.0]) == "R"
+  expect rig.spiked_cycle(178 * 50, run_ticks, 350).outcome is :published(measured)
+    and measured.share(:isopentane) == 751
+    and Quality.of(measured).heating_value == 39_274
+}
+
+type StepCounts = Int where -700 <= it <= 700
+type UsablePercent = Int where -37 <= it <= 34
+
+test "a step that passes, in either gas, is under 600 counts and does only so much harm" (
+  stream: Stream,
+  percent: UsablePercent,
+  near: Component,
+  offset: Offset,
+  anywhere: RunTick,
+  counts: StepCounts,
+  seed: u8,
+) {
+  set_time_limit(120s)
+  var start = Rig(backflush_tick: 966 * (100 + percent) / 100, seed: seed)
+  expect start.letters([F64(percent) / 100.0]) == "R"
+  if stream is :reference { start.analyzer.samples_left = 0 }
+
+  for from in [start.analyzer.calibration.ticks[Int(near)] + 2 * offset, anywhere] {
+    var rig = copy start
+    var cycle = rig.spiked_cycle(from, run_ticks, counts)
+    if cycle.outcome is :rejected(_) { continue }
+
+    // A step only shows in full if the run has two readings on each side of it.
+    expect counts.abs() < 600 or from <= 2 or from == run_ticks
+    if stream is :reference {
+      cycle = with Instrument = edit rig.machine { rig.analyzer.run_cycle() }
+    }
+
+    expect cycle.outcome is :published(_)
+    if cycle.outcome is :published(measured) { _ = expect_within_step_error(measured) }
+  }
+}
+
+// Runs a cycle that has to be published, and returns the detector's readings from its injection on.
+fn Rig.signal(edit self, drift: F64) -> List<Counts> {
+  expect @cycle(drift).outcome is :published(_)
+  Instrument.read.calls.last_items(run_ticks)
+    .map(call => call.result?.detector else panic("it read"))
+}
+
+// The rule for spikes is left out here, so that no luck with the noise is needed to get past it.
+test "the largest step that could pass comes near README.md's figures, and never exceeds them" {
+  set_time_limit(120s)
+  var worst = [0; 3]
+
+  // A search of every drift found the worst HV at the first, and the worst shares at the second.
+  for percent in [-13, 18] {
+    var rig = Rig(backflush_tick: 966 * (100 + percent) / 100)
+    uncalibrated = copy rig.analyzer
+    reference = rig.signal(F64(percent) / 100.0)
+    sample = rig.signal(F64(percent) / 100.0)
+    clean_sample = peaks_with_step(sample, 0, 0)
+    for from in 0..run_ticks by 20 {
+      for counts in [-600, 600] {
+        for stream in Stream.all {
+          measured = {
+            var analyzer = if stream is :sample { copy rig.analyzer } else { copy uncalibrated }
+            if stream is :sample {
+              analyzer.analyze_sample(peaks_with_step(sample, from, counts))
+            } else {
+              _ = analyzer.analyze_reference(peaks_with_step(reference, from, counts))
+              analyzer.analyze_sample(clean_sample)
+            }
+          } catch _ {
+            continue
+          }
+
+          for at, error in expect_within_step_error(measured) { worst[at] = max(worst[at], error) }
+        }
+      }
+    }
+  }
+
+  expect worst[0] > 850 and worst[1] > 550 and worst[2] > 50
+}
+
+fn peaks_with_step(signal: [Counts], from: Int, counts: Int) -> Chromatogram {
+  var integrator = Integrator()
+  for reading in signal[..from] { integrator.push(reading) }
+  for reading in signal[from..] { integrator.push(reading + counts) }
+  integrator.finish()
 }
 
 // The rest of these tests hand the analyzer exact peaks, to try its limits to the tick.
