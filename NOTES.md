@@ -1,11 +1,7 @@
 # Notes
 
 ## Open questions
-- Is it right that `--hold` rejects some samples that its ticket would publish? A held valve may be
-  4% off in a reference run, and a sample's peaks may then move 4% more, which can break rule 5.
-  With `--hold --backflush 18.58s --drift 4 --cycles 3 --gas rich`, 0.3% of the last sample's
-  pentane is flushed backward and counted as C6+. The ticket doesn't name rule 5, so the rule is
-  kept, and such a sample is rejected with `the peaks have moved too far for the held valve`.
+None.
 
 ## Rules that must always hold
 1. No sample is injected until the temperature and the pressure are steady.
