@@ -36,12 +36,12 @@ expect_table "3318445098 3336" --hold --cycles 33 --drift -40 <<END
    33   5:23:36  reference 19.20s  rejected: the valve would have to switch at 11.58s, out of its range
 END
 
-# Every drift, in steps of 0.01%, with a valve that's as early as can be, usual, and right for the
-# slowest columns. The gas is good, so only the valve's time or the run's length can be at fault.
+# The range of drift, in steps of 0.01%, with a valve that follows it, and one that's held early, as
+# usual and late. The gas is good, so only the valve's time or the run's length can be at fault.
 # The time that a row names has to be within about 2% of pentane's, which is 19.33s on new columns.
-for backflush in 12s 19.2s 27s; do
+for valve in "" "--hold --backflush 12s" "--hold" "--hold --backflush 27s"; do
   for drift in -40 40; do
-    "$PROGRAM" --hold --backflush "$backflush" --cycles 4001 --drift "$drift" --samples 1 > out
+    "$PROGRAM" $valve --cycles 4001 --drift "$drift" --samples 1 > out
     awk -v last_drift="$drift" '
       function wrong() { print "wrong: " $0; failed = 1 }
       $3 != "reference" || !/rejected/ { next }
