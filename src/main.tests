@@ -64,9 +64,44 @@ test "a fault in either gas rejects its cycle with the reason, and only that cyc
 
 test "interference rejects its cycle, even if it leaves no more than 32 peaks" with scenarios {
   with_tool(() => {
-    printed =
-      rows("--cycles 20 --gas rich --drift -3 --samples 20 --seed 2158271 --fault 20=spikes")
-    expect printed[19][33..] == "  rejected: the detector picked up a spike"
+    expect output_of(
+      "--cycles 20 --gas rich --drift -3 --samples 20 --seed 2158271 --fault 20=spikes"
+    ) == """
+      cycle      time  gas        valve    C6+     N2    CH4    CO2   C2H6   C3H8    iC4    nC4    iC5    nC5
+          1   0:17:37  reference 19.20s    985  24787 896508  10150  49420  10155   2954   3044    981   1016
+          2   0:23:07  sample    19.32s   5994   8998 759975  19997 110003  55019   9999  19001   5006   6008
+          3   0:28:37  sample    19.32s   5995   8999 759968  19997 110005  55020   9998  18999   5009   6010
+          4   0:34:07  sample    19.32s   5994   8999 759963  19997 110005  55021  10001  19005   5006   6009
+          5   0:39:37  sample    19.32s   5994   8998 759965  19997 110005  55017  10002  19005   5008   6009
+          6   0:45:07  sample    19.32s   5994   8998 759974  19996 110003  55017   9999  19002   5008   6009
+          7   0:50:37  sample    19.32s   5996   8997 759974  19995 110001  55019  10000  19003   5007   6008
+          8   0:56:07  sample    19.32s   5995   8998 759974  19995 110003  55018   9999  19001   5008   6009
+          9   1:01:37  sample    19.32s   5995   9000 759970  19998 110004  55017   9998  19002   5007   6009
+         10   1:07:07  sample    19.32s   5996   8999 759968  19997 110006  55017  10000  19002   5006   6009
+         11   1:12:37  sample    19.32s   5995   8998 759969  19997 110004  55020   9999  19002   5007   6009
+         12   1:18:07  sample    19.32s   5995   8999 759967  19998 110004  55020   9999  19002   5007   6009
+         13   1:23:37  sample    19.32s   5995   8999 759965  19996 110005  55021   9998  19002   5009   6010
+         14   1:29:07  sample    19.32s   5996   8997 759967  19997 110004  55021  10000  19002   5007   6009
+         15   1:34:37  sample    19.32s   5994   9001 759967  19997 110002  55021  10000  19001   5008   6009
+         16   1:40:07  sample    19.32s   5995   8997 759971  19996 110002  55020  10001  19003   5007   6008
+         17   1:45:37  sample    19.32s   5995   8999 759965  19998 110005  55020   9999  19000   5009   6010
+         18   1:51:07  reference 19.32s    984  24785 896503  10149  49424  10160   2952   3044    982   1017
+         19   1:56:37  sample    18.80s   6000   8999 759994  19997 109995  55000  10004  19002   5003   6006
+         20   2:02:07  sample    18.80s  rejected: the detector picked up a spike
+      """
+  })
+}
+
+test "a wait gives up after half an hour, and a blocked loop says how full it was" with scenarios {
+  with_tool(() => {
+    expect output_of("--cycles 4 --drift 0 --fault 1=carrier --fault 3=blockage --fault 4=leak")
+      == """
+        cycle      time  gas        valve    C6+     N2    CH4    CO2   C2H6   C3H8    iC4    nC4    iC5    nC5
+            1   0:30:00  reference 19.20s  rejected: the pressure didn't settle, so nothing was injected
+            2   0:41:12  reference 19.20s    984  24785 896500  10150  49424  10161   2954   3043    982   1017
+            3   0:46:42  sample    19.32s  rejected: the peaks add up to 40.06% of a full loop
+            4   0:57:12  reference 19.32s  rejected: the pressure wasn't steady during the run
+        """
   })
 }
 
@@ -150,10 +185,21 @@ test "README.md's example of quality prints what it shows" with scenarios {
 
 test "with no options, twelve cycles follow a drift of 6%" with scenarios {
   with_tool(() => {
-    printed = rows("")
-    expect printed.map(row => row[17..18]).join("") == "rssssrssssrs"
-    expect printed.all(row => shares(row).sum() == 1_000_000)
-    expect printed[0][27..33] == "19.20s" and printed[11][27..33] == "20.38s"
+    expect output_of("") == """
+      cycle      time  gas        valve    C6+     N2    CH4    CO2   C2H6   C3H8    iC4    nC4    iC5    nC5
+          1   0:17:36  reference 19.20s    984  24785 896511  10149  49418  10159   2953   3044    982   1015
+          2   0:23:06  sample    19.32s    699  15001 919993   8001  40006  11001   2000   2200    599    500
+          3   0:28:36  sample    19.32s    699  14999 919995   8003  40008  10999   1999   2198    600    500
+          4   0:34:06  sample    19.32s    699  15001 919998   8001  40005  10998   1999   2201    598    500
+          5   0:39:36  sample    19.32s    699  14998 920003   7999  40002  11001   1999   2201    598    500
+          6   0:45:06  reference 19.32s    984  24785 896508  10149  49422  10159   2950   3044    982   1017
+          7   0:50:36  sample    19.84s    699  15000 920003   7999  40001  11001   1999   2200    600    498
+          8   0:56:06  sample    19.84s    698  14998 920002   7999  39999  11001   2003   2199    600    501
+          9   1:01:36  sample    19.84s    700  14995 920004   7997  39999  11001   2003   2201    600    500
+         10   1:07:06  sample    19.84s    699  14998 920005   7999  40000  10999   2001   2198    600    501
+         11   1:12:36  reference 19.84s    984  24783 896497  10150  49426  10160   2955   3045    983   1017
+         12   1:18:06  sample    20.38s    699  15000 920008   7999  39999  10997   2000   2199    599    500
+      """
   })
 }
 
@@ -216,6 +262,19 @@ test "gas with no pentane is published while the peaks that it has are within 4%
       "    1   0:17:36  reference 19.20s    984  24785 896511  10149  49418  10159   2953   3044    982   1015",
       "    2   0:23:06  sample    19.32s      0   7998 978003   3999   9000   1000      0      0      0      0",
     ]
+  })
+}
+
+test "a sample that has drifted by over 2% brings reference gas early" with scenarios {
+  with_tool(() => {
+    expect output_of("--cycles 5 --drift 12 --samples 9") == """
+      cycle      time  gas        valve    C6+     N2    CH4    CO2   C2H6   C3H8    iC4    nC4    iC5    nC5
+          1   0:17:36  reference 19.20s    984  24785 896511  10149  49418  10159   2953   3044    982   1015
+          2   0:23:06  sample    19.32s    699  14999 919995   8000  40005  10999   2001   2202    599    501
+          3   0:28:36  reference 19.32s  rejected: the valve was mistimed, and has been moved to 20.48s
+          4   0:39:06  reference 20.48s    984  24783 896506  10147  49421  10159   2953   3046    983   1018
+          5   0:44:36  sample    21.06s    699  14999 920002   8001  40002  10998   2000   2200    598    501
+      """
   })
 }
 
@@ -351,6 +410,31 @@ test "a part counts rejections of either gas, and samples that are off spec" wit
           7   1:00:36  reference 19.48s  rejected: the valve was mistimed, and has been moved to 20.30s
           8   1:11:06  reference 20.30s    983  24784 896506  10150  49422  10159   2953   3044    982   1017
        part   1:11:06  3 of 6                0   7997 978007   3998   8998   1000      0      0      0      0 37.642 0.5673 49.975  off spec: HV low
+      """
+  })
+}
+
+test "a last period that's one second short is a part" with scenarios {
+  with_tool(() => {
+    expect output_of("--cycles 3 --drift 0 --fault 2=heater --period 68") == """
+      cycle      time  gas        valve    C6+     N2    CH4    CO2   C2H6   C3H8    iC4    nC4    iC5    nC5
+          1   0:17:36  reference 19.20s    984  24785 896511  10149  49418  10159   2953   3044    982   1015
+          2   0:47:36  sample    19.32s  rejected: the temperature didn't settle, so nothing was injected
+          3   1:07:59  reference 19.32s    985  24784 896504  10148  49423  10157   2954   3046    982   1017
+       part   1:07:59  0 of 1            no samples
+      """
+  })
+}
+
+test "if --period or --cycles is repeated, the last one counts" with scenarios {
+  with_tool(() => {
+    expect output_of("--cycles 2 --drift 0 --period 5 --period 20 --cycles 3") == """
+      cycle      time  gas        valve    C6+     N2    CH4    CO2   C2H6   C3H8    iC4    nC4    iC5    nC5
+          1   0:17:36  reference 19.20s    984  24785 896511  10149  49418  10159   2953   3044    982   1015
+       mean   0:20:00  0 of 0            no samples
+          2   0:23:06  sample    19.32s    699  15001 919989   8002  40006  11000   2000   2200    601    502
+          3   0:28:36  sample    19.32s    699  15000 919994   8001  40006  11002   1999   2199    599    501
+       part   0:28:36  2 of 2              699  15000 919992   8001  40006  11001   2000   2199    600    502
       """
   })
 }
@@ -637,7 +721,8 @@ test "a stray word is blamed on the --hold, --quality, --limit, --period or --ch
   )
   with_tool(() => {
     name = option.cut(' ').0.cut('=').0
-    expect run_command("--change 1=lean --quality {option} --period 9") == CommandResult {
+    arguments = each("{option}", "--change 1=lean --quality {option} --period 9")
+    expect run_command(arguments) == CommandResult {
       exit_code: 2,
       stderr: "gas-analyzer: {name} is followed by a word too many (see --help)\n",
     }
@@ -645,8 +730,9 @@ test "a stray word is blamed on the --hold, --quality, --limit, --period or --ch
 }
 
 test "any other stray word is refused as an operand" with scenarios {
+  arguments = each("--cycles 3 4", "--quality --period 9 --cycles 3 4", "--fault 3 door")
   with_tool(() => {
-    expect run_command("--quality --period 9 --cycles 3 4") == CommandResult {
+    expect run_command(arguments) == CommandResult {
       exit_code: 2,
       stderr: "gas-analyzer: it doesn't take any operands (see --help)\n",
     }
