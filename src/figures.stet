@@ -1,15 +1,19 @@
-// The figures that are printed for a gas, and the columns that they go in.
+// The figures that are printed for a gas, and the columns of the table that they go in.
 import ./gas { Component, Composition }
 import ./quality { Quality }
 
-pub type Column = share(Component) | heating_value | relative_density | wobbe
+pub type TableColumn = share(Component) | heating_value | relative_density | wobbe
 
-pub const share_columns: List<Column> = Component.all.map(each => Column.share(each))
-pub const all_columns: List<Column> = share_columns + [:heating_value, :relative_density, :wobbe]
+pub const share_columns: List<TableColumn> = Component.all.map(each => TableColumn.share(each))
 
-pub fn Column.position(self) -> Int { all_columns.find(self) else panic("every column is listed") }
+pub const all_columns: List<TableColumn> =
+  share_columns + [:heating_value, :relative_density, :wobbe]
 
-pub fn Column.heading(self) -> Str {
+pub fn TableColumn.position(self) -> Int {
+  all_columns.find(self) else panic("every column is listed")
+}
+
+pub fn TableColumn.heading(self) -> Str {
   match self {
     :share(component) => component.formula
     :heating_value => "HV"
@@ -18,7 +22,7 @@ pub fn Column.heading(self) -> Str {
   }
 }
 
-pub fn Column.decimals(self) -> Size {
+pub fn TableColumn.decimals(self) -> Size {
   match self {
     :share(_) => 0
     :heating_value | :wobbe => 3
@@ -27,9 +31,9 @@ pub fn Column.decimals(self) -> Size {
 }
 
 // Writes a figure that's counted in this column's last decimal.
-pub fn Column.format(self, figure: Int) -> Text { @place_point("{figure}") }
+pub fn TableColumn.format(self, figure: Int) -> Text { @place_point("{figure}") }
 
-pub fn Column.place_point(self, digits: Str) -> Text {
+pub fn TableColumn.place_point(self, digits: Str) -> Text {
   var text = digits.pad_start(@decimals() + 1, '0')
   if @decimals() > 0 { text.insert(text.size - @decimals(), ".") }
   text
@@ -46,7 +50,7 @@ pub fn Figures.of(composition: Composition) -> Figures {
 }
 
 // Returns a column's figure, counted in its last decimal.
-pub fn Figures.get(self, column: Column) -> Int {
+pub fn Figures.get(self, column: TableColumn) -> Int {
   match column {
     :share(component) => @composition.share(component)
     :heating_value => @quality.heating_value

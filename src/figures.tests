@@ -1,4 +1,4 @@
-test Column.format {
+test TableColumn.format {
   :share(:methane), 919_989 => "919989"
   :share(:heavies), 0       => "0"
   :heating_value, 39_007    => "39.007"

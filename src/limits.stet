@@ -1,10 +1,10 @@
 // A contract's limits on the figures that are printed for a gas.
 import big { Nat }
 import system
-import ./figures { Column, Figures, all_columns }
+import ./figures { Figures, TableColumn, all_columns }
 
 // The ends are counted in the column's last decimal, as its figures are. They may be of any size.
-pub data Limit { column: Column, low: Nat?, high: Nat? }
+pub data Limit { column: TableColumn, low: Nat?, high: Nat? }
 
 // A limit is written NAME=LOW..HIGH.
 pub Limit is FromText {
@@ -29,24 +29,24 @@ pub Limit is Shown {
   }
 }
 
-fn read_end(text: Str, column: Column) -> Nat? {
+fn read_end(text: Str, column: TableColumn) -> Nat? {
   (whole, after_point) = text.cut('.')
   fraction = after_point else ""
   if whole.is_empty() or after_point == "" or fraction.size > column.decimals() { return none }
   Nat.parse_decimal("{whole}{fraction.pad_end(column.decimals(), '0')}", system.no_limit)
 }
 
-fn write_end(end: Nat?, column: Column) -> Text {
+fn write_end(end: Nat?, column: TableColumn) -> Text {
   end.map(count => column.place_point(count.decimal())) else ""
 }
 
 pub type Side = low | high
-pub data Breach { column: Column, side: Side }
+pub data Breach { column: TableColumn, side: Side }
 
 // Returns the figures that are outside their limits, in column order.
 pub fn find_breaches(figures: Figures, limits: [Limit]) -> List<Breach> {
   // Gas passes exactly when it's within every limit, and a figure at an end is within it.
-  claim result.is_empty() == every limit in limits { is_within(figures.get(limit.column), limit) }
+  claim result.is_empty() == every limit in limits { meets_limit(figures.get(limit.column), limit) }
 
   // Every breach is listed, on its right side, and nothing else is.
   claim every limit in limits {
@@ -98,7 +98,7 @@ spec fn is_above(figure: Int, limit: Limit) -> Bool {
   limit.high is some(high) and figure > high.value()
 }
 
-pub spec fn is_within(figure: Int, limit: Limit) -> Bool {
+pub spec fn meets_limit(figure: Int, limit: Limit) -> Bool {
   (limit.low is none or (limit.low is some(low) and low.value() <= figure))
     and (limit.high is none or (limit.high is some(high) and figure <= high.value()))
 }

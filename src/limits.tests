@@ -60,7 +60,7 @@ test "a limit that breaks a rule is refused" {
   expect Limit.read(text) is none
 }
 
-test "any limit reads back from its text" (column: Column, low: u32, width: u32) {
+test "any limit reads back from its text" (column: TableColumn, low: u32, width: u32) {
   (least, most) = (Nat.from_u64(low), Nat.from_u64(u64(low) + width))
   for limit in [
     Limit { column, low: least, high: most },

@@ -4,7 +4,7 @@ import ./figures { Figures, all_columns, share_columns }
 import ./gas { Composition, million }
 import ./instrument { ticks_per_second }
 import ./integrator { max_peaks }
-import ./limits { Breach, Limit, find_breaches, is_within }
+import ./limits { Breach, Limit, find_breaches, meets_limit }
 import ./period { Period }
 import ./rejection { Rejection }
 
@@ -77,7 +77,7 @@ fn well_cells(composition: Composition, style: Style) -> Text {
   // when one is outside a limit.
   claim if style.shows_quality {
     figures = Figures.of(composition)
-    is_on_spec = every limit in style.limits { is_within(figures.get(limit.column), limit) }
+    is_on_spec = every limit in style.limits { meets_limit(figures.get(limit.column), limit) }
     if is_on_spec {
       result == figure_cells(figures)
     } else {
