@@ -6,11 +6,12 @@ import ./calibration {
 import ./gas { Component, Composition }
 import ./instrument { Instrument, Stream }
 import ./matching { NamedPeak, is_in_order, name_peaks, peak_of }
-import ./integrator { Chromatogram }
+import ./integrator { Chromatogram, Peak }
 import ./rejection { Rejection }
 import ./sequencer { BackflushTick, Plan, Sequencer, has_been_steady, has_kept_position }
+import ./tolerance { is_near, is_within_percent }
 import ./valve_timing {
-  can_time_valve, fit, is_within, pentane_times_valve, right_backflush_tick, right_tick,
+  can_time_valve, is_mistimed, pentane_times_valve, right_backflush_tick, right_tick,
   splits_cleanly,
 }
 
@@ -35,7 +36,7 @@ pub type Analyzer {
   claim if @samples_left > 0 {
     wanted = 960 * @calibration.ticks[Int(Component.pentane)] / 10_500
     if @holds_valve {
-      is_within(@backflush_tick, wanted, percent: 4)
+      is_within_percent(@backflush_tick, wanted, percent: 4)
     } else {
       @backflush_tick == wanted
     }
@@ -143,11 +144,11 @@ pub fn Analyzer.run_cycle(edit self) -> Cycle {
   // A sample that's within every limit is published. Past 2%, it brings the reference gas forward.
   claim every Sequencer.run(_, _) returned found {
     named = name_peaks(found.peaks, @calibration.ticks, result.backflush_tick, :sample)
-    is_near = has_methane_within(named, @calibration, percent: 2)
+    has_stayed = has_methane_within(named, @calibration, percent: 2)
     is_good = is_good_sample(named, @calibration) and @suits_valve(named)
     if result.stream is :sample and not found.is_cut_off and is_good {
       result.outcome is :published(_)
-        and @samples_left == if is_near { old @samples_left - 1 } else { 0 }
+        and @samples_left == if has_stayed { old @samples_left - 1 } else { 0 }
     }
   }
 
@@ -176,8 +177,8 @@ pub fn Analyzer.run_cycle(edit self) -> Cycle {
   // A held valve that's over 4% from that time rejects the run, with the time as the reason.
   claim every Sequencer.run(_, _) returned found {
     named = name_peaks(found.peaks, factory.ticks, result.backflush_tick, :reference)
-    is_mistimed = can_time_valve(named) and not was_well_timed(named, result.backflush_tick)
-    if result.stream is :reference and @holds_valve and is_mistimed {
+    is_off = can_time_valve(named) and not was_well_timed(named, result.backflush_tick)
+    if result.stream is :reference and @holds_valve and is_off {
       result.outcome is :rejected(:held_valve_mistimed(tick)) and tick == right_tick(named)
     }
   }
@@ -203,7 +204,7 @@ pub fn Analyzer.run_cycle(edit self) -> Cycle {
 }
 
 spec fn was_well_timed(named: [NamedPeak], used_tick: Int) -> Bool {
-  can_time_valve(named) and is_within(used_tick, right_tick(named), percent: 4)
+  can_time_valve(named) and is_within_percent(used_tick, right_tick(named), percent: 4)
 }
 
 spec fn is_good_sample(named: [NamedPeak], calibration: Calibration) -> Bool {
@@ -235,13 +236,13 @@ spec fn is_between_pentane_and_hexane(backflush_tick: Int, pentane_tick: Int) ->
 
 spec fn has_methane_within(named: [NamedPeak], calibration: Calibration, percent: Int) -> Bool {
   methane = peak_of(named, :methane) else return false
-  is_within(methane.tick, calibration.ticks[Int(Component.methane)], percent)
+  is_within_percent(methane.tick, calibration.ticks[Int(Component.methane)], percent)
 }
 
 spec fn has_peaks_within(named: [NamedPeak], calibration: Calibration, percent: Int) -> Bool {
   every each in named {
     if each.component is some(component) and component is not :heavies {
-      is_within(each.peak.tick, calibration.ticks[Int(component)], percent)
+      is_within_percent(each.peak.tick, calibration.ticks[Int(component)], percent)
     }
   }
 }
@@ -262,12 +263,12 @@ fn Analyzer.analyze_reference(edit self, found: Chromatogram) -> Composition {
   // The factory's pattern is used each time, so that one bad calibration can't lead to another.
   named = name_peaks(found.peaks, factory.ticks, @backflush_tick, :reference)
   wanted_tick = right_backflush_tick(named)
-  is_mistimed = fit(@backflush_tick, wanted_tick) is :bad
+  was_mistimed = is_mistimed(@backflush_tick, wanted_tick)
   if @holds_valve {
-    if is_mistimed { fail Rejection.held_valve_mistimed(wanted_tick) }
+    if was_mistimed { fail Rejection.held_valve_mistimed(wanted_tick) }
   } else {
     @backflush_tick = wanted_tick
-    if is_mistimed { fail Rejection.valve_mistimed(wanted_tick) }
+    if was_mistimed { fail Rejection.valve_mistimed(wanted_tick) }
   }
 
   // This has to come after the valve is timed, since a late valve's hexane may be what was cut off.
@@ -288,8 +289,7 @@ fn Analyzer.analyze_sample(edit self, found: Chromatogram) -> Composition {
   methane = peak_of(named, :methane) else fail Rejection.missing(:methane)
   if named.any(each => has_drifted(each, @calibration)) { fail Rejection.drifted }
 
-  is_near = fit(methane.tick, @calibration.ticks[Int(Component.methane)]) is :good
-  @samples_left = if is_near { @samples_left - 1 } else { 0 }
+  @samples_left = if brings_reference_early(methane, @calibration) { 0 } else { @samples_left - 1 }
   measured = @calibration.measure_sample(named)
 
   // A held valve may have been 4% off already, and with a sample's own 4% that can be too much.
@@ -300,9 +300,15 @@ fn Analyzer.analyze_sample(edit self, found: Chromatogram) -> Composition {
   measured
 }
 
-// Whether a sample's peak is too far from its time in the reference run. The heavies' time follows
-// the valve's, so it says nothing about the columns.
+// Whether a sample's peak is too far from its time in the reference run for the valve's time to
+// still hold. The heavies' time follows the valve's, so it says nothing about the columns.
 fn has_drifted(named: NamedPeak, calibration: Calibration) -> Bool {
   component = named.component else return false
-  component is not :heavies and fit(named.peak.tick, calibration.ticks[Int(component)]) is :bad
+  component is not :heavies
+    and not is_near(named.peak.tick, calibration.ticks[Int(component)], percent: 4)
+}
+
+// Reference gas is due once methane is halfway to that limit, before a sample is lost to it.
+fn brings_reference_early(methane: Peak, calibration: Calibration) -> Bool {
+  not is_near(methane.tick, calibration.ticks[Int(Component.methane)], percent: 2)
 }

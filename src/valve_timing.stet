@@ -5,6 +5,7 @@ import ./gas { Component }
 import ./matching { NamedPeak, is_in_order, peak_of }
 import ./rejection { Rejection }
 import ./sequencer { BackflushTick }
+import ./tolerance { is_near, is_within_percent }
 
 // This is 19.2 seconds, where the gap is widest on columns that have the factory's pattern.
 const factory_backflush_tick = 960
@@ -97,19 +98,10 @@ fn is_in_gap(backflush_tick: BackflushTick, pentane_tick: Int) -> Bool {
     and 10_000 * (backflush_tick + 43) <= 1042 * pentane_tick
 }
 
-// How well a time still fits the one that it should be.
-pub type Fit = good | fair | bad
-
 // The gap between pentane and hexane is five deviations from each. An error of 4% uses up about one
 // of those, so that under a thousandth of either goes the wrong way.
-pub fn fit(actual: Int, wanted: Int) -> Fit {
-  claim (result is :good) == is_within(actual, wanted, percent: 2)
-  claim (result is :bad) == not is_within(actual, wanted, percent: 4)
+pub fn is_mistimed(backflush_tick: BackflushTick, wanted_tick: BackflushTick) -> Bool {
+  claim result == not is_within_percent(backflush_tick, wanted_tick, percent: 4)
 
-  error = (actual - wanted).abs() * 100
-  if error <= 2 * wanted { :good } else if error <= 4 * wanted { :fair } else { :bad }
-}
-
-pub spec fn is_within(actual: Int, wanted: Int, percent: Int) -> Bool {
-  (100 - percent) * wanted <= 100 * actual <= (100 + percent) * wanted
+  not is_near(backflush_tick, wanted_tick, percent: 4)
 }

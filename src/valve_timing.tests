@@ -44,5 +44,4 @@ test "a time that the valve can't reach is refused" {
   expect right_backflush_tick(peaks_until(:propane, 150)) fails :valve_out_of_range(1440)
 }
 
-expect [959, 960, 979, 980, 1020, 1021, 1040, 1041].map(tick => fit(tick, 1000))
-  == [:bad, :fair, :fair, :good, :good, :fair, :fair, :bad]
+expect [959, 960, 1040, 1041].map(tick => is_mistimed(tick, 1000)) == [true, false, false, true]
