@@ -105,7 +105,7 @@ pub fn Analyzer.run_cycle(edit self) -> Cycle {
   // shares are those peaks' by the factory's figures, and they become the calibration.
   claim if result.stream is :reference and result.outcome is :published(measured) {
     any Sequencer.run(_, _) returned found {
-      named = name_peaks(found.peaks, factory.ticks, result.backflush_tick, :reference)
+      named = name_peaks(found.peaks, factory.ticks, result.backflush_tick, :wide)
       was_well_timed(named, result.backflush_tick)
         and factory.gives(named, measured)
         and factory.fills_loop(named, percent: 20)
@@ -118,7 +118,7 @@ pub fn Analyzer.run_cycle(edit self) -> Cycle {
   // in the calibration. Its shares are its own peaks' by that calibration.
   claim if result.stream is :sample and result.outcome is :published(measured) {
     any Sequencer.run(_, _) returned found {
-      named = name_peaks(found.peaks, @calibration.ticks, result.backflush_tick, :sample)
+      named = name_peaks(found.peaks, @calibration.ticks, result.backflush_tick, :narrow)
       is_good_sample(named, @calibration)
         and @calibration.gives(named, measured)
         and @suits_valve(named)
@@ -129,7 +129,7 @@ pub fn Analyzer.run_cycle(edit self) -> Cycle {
   // as far as the time of its own pentane peak shows.
   claim if result.stream is :sample and result.outcome is :published(_) {
     any Sequencer.run(_, _) returned found {
-      named = name_peaks(found.peaks, @calibration.ticks, result.backflush_tick, :sample)
+      named = name_peaks(found.peaks, @calibration.ticks, result.backflush_tick, :narrow)
       if peak_of(named, :pentane) is some(pentane) {
         is_between_pentane_and_hexane(result.backflush_tick, pentane.tick)
       }
@@ -143,7 +143,7 @@ pub fn Analyzer.run_cycle(edit self) -> Cycle {
 
   // A sample that's within every limit is published. Past 2%, it brings the reference gas forward.
   claim every Sequencer.run(_, _) returned found {
-    named = name_peaks(found.peaks, @calibration.ticks, result.backflush_tick, :sample)
+    named = name_peaks(found.peaks, @calibration.ticks, result.backflush_tick, :narrow)
     has_stayed = has_methane_within(named, @calibration, percent: 2)
     is_good = is_good_sample(named, @calibration) and @suits_valve(named)
     if result.stream is :sample and not found.is_cut_off and is_good {
@@ -154,7 +154,7 @@ pub fn Analyzer.run_cycle(edit self) -> Cycle {
 
   // A reference run that's within every limit is published too, and starts the count of samples.
   claim every Sequencer.run(_, _) returned found {
-    named = name_peaks(found.peaks, factory.ticks, result.backflush_tick, :reference)
+    named = name_peaks(found.peaks, factory.ticks, result.backflush_tick, :wide)
     is_good = was_well_timed(named, result.backflush_tick) and is_good_reference(named)
     if result.stream is :reference and not found.is_cut_off and is_good {
       result.outcome is :published(_)
@@ -169,14 +169,14 @@ pub fn Analyzer.run_cycle(edit self) -> Cycle {
   // If a reference run's peaks give a valve time, a valve that isn't held moves there, even after a
   // rejection.
   claim every Sequencer.run(_, _) returned found {
-    named = name_peaks(found.peaks, factory.ticks, result.backflush_tick, :reference)
+    named = name_peaks(found.peaks, factory.ticks, result.backflush_tick, :wide)
     wanted = if can_time_valve(named) { right_tick(named) } else { result.backflush_tick }
     if result.stream is :reference and not @holds_valve { @backflush_tick == wanted }
   }
 
   // A held valve that's over 4% from that time rejects the run, with the time as the reason.
   claim every Sequencer.run(_, _) returned found {
-    named = name_peaks(found.peaks, factory.ticks, result.backflush_tick, :reference)
+    named = name_peaks(found.peaks, factory.ticks, result.backflush_tick, :wide)
     is_off = can_time_valve(named) and not was_well_timed(named, result.backflush_tick)
     if result.stream is :reference and @holds_valve and is_off {
       result.outcome is :rejected(:held_valve_mistimed(tick)) and tick == right_tick(named)
@@ -261,7 +261,7 @@ fn Analyzer.analyze_reference(edit self, found: Chromatogram) -> Composition {
   proved require @samples_left <= 0
 
   // The factory's pattern is used each time, so that one bad calibration can't lead to another.
-  named = name_peaks(found.peaks, factory.ticks, @backflush_tick, :reference)
+  named = name_peaks(found.peaks, factory.ticks, @backflush_tick, :wide)
   wanted_tick = right_backflush_tick(named)
   was_mistimed = is_mistimed(@backflush_tick, wanted_tick)
   if @holds_valve {
@@ -283,7 +283,7 @@ fn Analyzer.analyze_reference(edit self, found: Chromatogram) -> Composition {
 
 fn Analyzer.analyze_sample(edit self, found: Chromatogram) -> Composition {
   if found.is_cut_off { fail Rejection.cut_off }
-  named = name_peaks(found.peaks, @calibration.ticks, @backflush_tick, :sample)
+  named = name_peaks(found.peaks, @calibration.ticks, @backflush_tick, :narrow)
 
   // A sample may have nothing but methane to show whether the valve's time still holds.
   methane = peak_of(named, :methane) else fail Rejection.missing(:methane)

@@ -70,7 +70,7 @@ test "at any drift, the reference gas's peaks get their names, however their tim
       }
     })
 
-    named = name_peaks(peaks, factory.ticks, 960, :reference)
+    named = name_peaks(peaks, factory.ticks, 960, :wide)
     expect named.filter_map(each => each.component) == lights
   }
 }

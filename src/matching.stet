@@ -1,14 +1,13 @@
 // Names peaks by their order and their relative timing.
-import ./gas { Component, PerComponent }
-import ./instrument { Stream }
+import ./gas { Component, PerComponent, component_count }
 import ./integrator { Peak }
 
-// How early or late a peak may be, in thousandths. Neighboring components are at least a tenth
-// apart. A sample's pattern is recent, but reference gas has the factory's. On the fastest columns,
-// that can be 2.3% off from one peak to the next, and rounding their times adds up to 0.6%.
-table window(stream: Stream) -> Int {
-  :sample    => 25
-  :reference => 30
+// How early or late a peak may be. Neighboring components are at least a tenth apart. The narrow
+// window suits a recent pattern, and the wide one the factory's. On the fastest columns, that can
+// be 2.3% off from one peak to the next, and rounding their times adds up to 0.6%.
+pub table Window | thousandths: Int {
+  narrow         | 25
+  wide           | 30
 }
 
 // A peak, with the one component that it's assigned to, if any.
@@ -21,7 +20,7 @@ pub fn name_peaks(
   peaks: [Peak],
   pattern: PerComponent,
   backflush_tick: Int,
-  stream: Stream,
+  window: Window,
 ) -> List<NamedPeak> {
   // No peak is lost, changed or counted twice.
   claim result.size == peaks.size and every at in 0..peaks.size { result[at].peak == peaks[at] }
@@ -32,27 +31,21 @@ pub fn name_peaks(
   var named = peaks.map(peak => NamedPeak { peak, component: none })
   largest = peaks.max_by(peak => peak.area) else return named
   var seen = Int(largest.tick), expected = pattern[Int(Component.methane)], next = 0
-  for position, component in Component.all {
+  nitrogen_due = pattern[Int(Component.nitrogen)] * seen / expected
+  if find_heavies(peaks, backflush_tick, nitrogen_due, window) is some(at) {
+    named[at].component = :heavies
+    next = at + 1
+  }
+
+  for position in Int(Component.nitrogen)..component_count {
     invariant is_in_order(named)
     invariant every at in 0..named.size {
       if named[at].component is some(earlier) { at < next and Int(earlier) < position }
     }
 
-    due = if component is :heavies {
-      heavies_tick(backflush_tick)
-    } else {
-      pattern[position] * seen / expected
-    }
-
-    // A very late valve puts the heavies' window among the light peaks, which are needed to move
-    // it.
-    if component is :heavies
-        and not is_ahead_of(due, pattern[position + 1] * seen / expected, stream) {
-      continue
-    }
-
-    at = next + (find_nearest(peaks[next..], due, stream) else continue)
-    named[at].component = component
+    due = pattern[position] * seen / expected
+    at = next + (find_nearest(peaks[next..], due, window) else continue)
+    named[at].component = Component.all[position]
     next = at + 1
     if position >= Int(Component.methane) { (seen, expected) = (peaks[at].tick, pattern[position]) }
   }
@@ -70,18 +63,24 @@ pub spec fn is_in_order(named: [NamedPeak]) -> Bool {
   }
 }
 
-// The heavies don't drift. They come back in a quarter of the time that the valve let them go in.
-fn heavies_tick(backflush_tick: Int) -> Int { backflush_tick * 5 / 4 }
+// Returns the position of the heavies' peak.
+fn find_heavies(peaks: [Peak], backflush_tick: Int, nitrogen_due: Int, window: Window) -> Int? {
+  // The heavies don't drift. They come back in a quarter of the time that the valve let them go in.
+  due = backflush_tick * 5 / 4
+
+  // A very late valve puts their window among the light peaks, which are needed to move it.
+  if is_ahead_of(due, nitrogen_due, window) { find_nearest(peaks, due, window) } else { none }
+}
 
 // Whether one window ends before another begins.
-fn is_ahead_of(due: Int, later_due: Int, stream: Stream) -> Bool {
-  due * (1000 + window(stream)) < later_due * (1000 - window(stream))
+fn is_ahead_of(due: Int, later_due: Int, window: Window) -> Bool {
+  due * (1000 + window.thousandths) < later_due * (1000 - window.thousandths)
 }
 
 // Returns the position of the nearest peak that's in the window. A tie goes to the earlier one.
-fn find_nearest(peaks: [Peak], due: Int, stream: Stream) -> Int? {
+fn find_nearest(peaks: [Peak], due: Int, window: Window) -> Int? {
   at = try peaks.find_min_by(peak => (peak.tick - due).abs())
-  if (peaks[at].tick - due).abs() * 1000 <= due * window(stream) { at } else { none }
+  if (peaks[at].tick - due).abs() * 1000 <= due * window.thousandths { at } else { none }
 }
 
 pub fn peak_of(named: [NamedPeak], component: Component) -> Peak? {

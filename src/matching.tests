@@ -1,9 +1,9 @@
 const pattern = [0, 2250, 2500, 3100, 3700, 5000, 6500, 7400, 9500, 10_500]
 
 // Returns the formulas for peaks at these ticks, with a backflush at tick 960.
-fn names(ticks: [Int], largest: Int, stream: Stream = :sample) -> Text {
+fn names(ticks: [Int], largest: Int, window: Window = :narrow) -> Text {
   peaks = ticks.map(tick => Peak { tick, area: if tick == largest { 1000 } else { 10 } })
-  name_peaks(peaks, pattern, 960, stream).map(each => each.component?.formula else "?").join(" ")
+  name_peaks(peaks, pattern, 960, window).map(each => each.component?.formula else "?").join(" ")
 }
 
 const every_name = "C6+ N2 CH4 CO2 C2H6 C3H8 iC4 nC4 iC5 nC5"
@@ -35,14 +35,14 @@ test "of two peaks in a window, the nearer is named, or in a tie the earlier" {
   expect names([2500, 4950, 5050], largest: 2500) == "CH4 C3H8 ?"
 }
 
-test "a sample's window ends at a fortieth" {
+test "the narrow window ends at a fortieth" {
   expect names([2500, each(4875, 5125)], largest: 2500) == "CH4 C3H8"
   expect names([2500, each(4874, 5126)], largest: 2500) == "CH4 ?"
 }
 
-test "the reference gas's window ends at 3%" {
-  expect names([2500, each(4850, 5150)], largest: 2500, stream: :reference) == "CH4 C3H8"
-  expect names([2500, each(4849, 5151)], largest: 2500, stream: :reference) == "CH4 ?"
+test "the wide window ends at 3%" {
+  expect names([2500, each(4850, 5150)], largest: 2500, window: :wide) == "CH4 C3H8"
+  expect names([2500, each(4849, 5151)], largest: 2500, window: :wide) == "CH4 ?"
 }
 
 test "the heavies are expected by the valve, and not by the drift" {
@@ -59,9 +59,9 @@ test "the heavies are named until their window meets nitrogen's" {
   expect names([1200, 1403], largest: 1403) == "C6+ CH4"
   expect names([1200, 1402], largest: 1402) == "? CH4"
 
-  // With the reference gas's wider windows, it's due at 1,275, and then at 1,274.
-  expect names([1200, 1417], largest: 1417, stream: :reference) == "C6+ CH4"
-  expect names([1200, 1416], largest: 1416, stream: :reference) == "? CH4"
+  // With the wide windows, it's due at 1,275, and then at 1,274.
+  expect names([1200, 1417], largest: 1417, window: :wide) == "C6+ CH4"
+  expect names([1200, 1416], largest: 1416, window: :wide) == "? CH4"
 }
 
 test "methane sets the scale, even if nitrogen is at the edge of its window" {
@@ -75,7 +75,7 @@ test "the heavies never take a light component's peak" {
 }
 
 test "any peaks, even out of order, are named in the components' order" (peaks: List<Peak>) {
-  named = name_peaks(peaks, pattern, 960, each(Stream.all))
+  named = name_peaks(peaks, pattern, 960, each(Window.all))
   positions = named.filter_map(each => each.component.map(c => Int(c)))
   expect positions.is_sorted() and Set.of(positions).size == positions.size
 }
@@ -124,8 +124,8 @@ test "it agrees with the plain version, on peaks in and around the windows" (
 
   ticks.sort()
   peaks = ticks.map(tick => Peak { tick, area: if tick == largest { 1000 } else { 10 } })
-  (stream, thousandths) = each((Stream.sample, 25), (Stream.reference, 30))
-  named = name_peaks(peaks, pattern, 960, stream)
+  (window, thousandths) = each((Window.narrow, 25), (Window.wide, 30))
+  named = name_peaks(peaks, pattern, 960, window)
   expect named.map(each => each.component) == plain_names(ticks, largest, thousandths)
   expect peak_of(named, :methane)?.tick == largest
 }
