@@ -15,6 +15,8 @@ import ./valve_timing {
   splits_cleanly,
 }
 
+part cycle_rules
+
 pub type SampleCount = Int where it >= 1
 
 pub type Outcome = published(Composition) | rejected(Rejection)
@@ -56,142 +58,20 @@ pub fn Analyzer.new(
 }
 
 pub fn Analyzer.run_cycle(edit self) -> Cycle {
-  // A cycle is one run, of the gas that it names.
-  claim Sequencer.run.calls.size == 1
-  claim Instrument.select called
-    and every Instrument.select(chosen) returned _ { chosen == result.stream }
-
-  // The valve switches once after an injection, on the very tick that the cycle names.
-  claim Instrument.inject.calls.size <= 1
-  claim Instrument.backflush.calls.size == Instrument.inject.calls.size
-  claim after Instrument.inject() returned _ { Instrument.read.calls.size == 15_000 }
-  claim after Instrument.backflush() returned _ {
-    Instrument.read.calls.size == 15_000 - result.backflush_tick
-  }
-
-  claim result.backflush_tick == old @backflush_tick
-
-  // Nothing moves a held valve, or lets go of it.
-  claim @holds_valve == old @holds_valve
-  claim if @holds_valve { @backflush_tick == old @backflush_tick }
+  // Each of these rules is spelled out in cycle_rules.stet.
+  claim keeps_the_schedule(old self, self, result)
+  claim works_the_valves(result)
+  claim heeds_the_readings(old self, self, result)
+  claim times_the_valve(old self, self, result)
+  claim publishes_only_good_runs(self, result)
+  claim publishes_every_good_run(self, result)
+  claim measures_by_the_last_reference(old self, self, result)
 
   // After a rejection, the columns get five minutes more to clear.
   claim @was_rejected == (result.outcome is :rejected(_))
   claim before Instrument.inject() {
     if old @was_rejected { has_been_steady(ticks: 16_500) }
   }
-
-  // Nothing is published, and the valve's time isn't moved, unless the valve was where it should be
-  // in every reading of the run. A run in which it was is never said to have had it elsewhere.
-  claim if result.outcome is :published(_) or @backflush_tick != old @backflush_tick {
-    Instrument.inject called and has_kept_position(result.backflush_tick)
-  }
-
-  claim if result.outcome is :rejected(:valve_out_of_position) {
-    Instrument.inject called and not has_kept_position(result.backflush_tick)
-  }
-
-  // A composition is only published for an undisturbed run, whose peaks were named in order and
-  // left little area unidentified.
-  claim if result.outcome is :published(_) {
-    any Sequencer.run(_, _) returned found {
-      not found.is_cut_off and any name_peaks(peaks, _, _, _) returned named {
-        peaks == found.peaks and is_in_order(named) and not has_excessive_unidentified_area(named)
-      }
-    }
-  }
-
-  // A published reference run had its valve within 4% of the time that its own peaks call for. Its
-  // shares are those peaks' by the factory's figures, and they become the calibration.
-  claim if result.stream is :reference and result.outcome is :published(measured) {
-    any Sequencer.run(_, _) returned found {
-      named = name_peaks(found.peaks, factory.ticks, result.backflush_tick, :wide)
-      was_well_timed(named, result.backflush_tick)
-        and factory.gives(named, measured)
-        and factory.fills_loop(named, percent: 20)
-        and matches_certificate(measured)
-        and @calibration.is_from(named)
-    }
-  }
-
-  // A published sample has methane, and each of its named peaks but C6+ came within 4% of its time
-  // in the calibration. Its shares are its own peaks' by that calibration.
-  claim if result.stream is :sample and result.outcome is :published(measured) {
-    any Sequencer.run(_, _) returned found {
-      named = name_peaks(found.peaks, @calibration.ticks, result.backflush_tick, :narrow)
-      is_good_sample(named, @calibration)
-        and @calibration.gives(named, measured)
-        and @suits_valve(named)
-    }
-  }
-
-  // Held or not, the valve never cuts into a published sample's pentane or lets its hexane through,
-  // as far as the time of its own pentane peak shows.
-  claim if result.stream is :sample and result.outcome is :published(_) {
-    any Sequencer.run(_, _) returned found {
-      named = name_peaks(found.peaks, @calibration.ticks, result.backflush_tick, :narrow)
-      if peak_of(named, :pentane) is some(pentane) {
-        is_between_pentane_and_hexane(result.backflush_tick, pentane.tick)
-      }
-    }
-  }
-
-  // The calibration is always from the last reference run that was published.
-  claim if result.stream is :sample or result.outcome is :rejected(_) {
-    @calibration == old @calibration
-  }
-
-  // A sample that's within every limit is published. Past 2%, it brings the reference gas forward.
-  claim every Sequencer.run(_, _) returned found {
-    named = name_peaks(found.peaks, @calibration.ticks, result.backflush_tick, :narrow)
-    has_stayed = has_methane_within(named, @calibration, percent: 2)
-    is_good = is_good_sample(named, @calibration) and @suits_valve(named)
-    if result.stream is :sample and not found.is_cut_off and is_good {
-      result.outcome is :published(_)
-        and @samples_left == if has_stayed { old @samples_left - 1 } else { 0 }
-    }
-  }
-
-  // A reference run that's within every limit is published too, and starts the count of samples.
-  claim every Sequencer.run(_, _) returned found {
-    named = name_peaks(found.peaks, factory.ticks, result.backflush_tick, :wide)
-    is_good = was_well_timed(named, result.backflush_tick) and is_good_reference(named)
-    if result.stream is :reference and not found.is_cut_off and is_good {
-      result.outcome is :published(_)
-    }
-  }
-
-  claim @samples_per_reference == old @samples_per_reference
-  claim if result.stream is :reference and result.outcome is :published(_) {
-    @samples_left == @samples_per_reference
-  }
-
-  // If a reference run's peaks give a valve time, a valve that isn't held moves there, even after a
-  // rejection.
-  claim every Sequencer.run(_, _) returned found {
-    named = name_peaks(found.peaks, factory.ticks, result.backflush_tick, :wide)
-    wanted = if can_time_valve(named) { right_tick(named) } else { result.backflush_tick }
-    if result.stream is :reference and not @holds_valve { @backflush_tick == wanted }
-  }
-
-  // A held valve that's over 4% from that time rejects the run, with the time as the reason.
-  claim every Sequencer.run(_, _) returned found {
-    named = name_peaks(found.peaks, factory.ticks, result.backflush_tick, :wide)
-    is_off = can_time_valve(named) and not was_well_timed(named, result.backflush_tick)
-    if result.stream is :reference and @holds_valve and is_off {
-      result.outcome is :rejected(:held_valve_mistimed(tick)) and tick == right_tick(named)
-    }
-  }
-
-  // A run that the sequencer rejects keeps its reason, and leaves the valve alone.
-  claim every Sequencer.run(_, _) failed reason {
-    result.outcome == :rejected(reason) and @backflush_tick == old @backflush_tick
-  }
-
-  // Only reference gas moves the valve, and after a rejection no sample is run until it has passed.
-  claim if result.stream is :sample { @backflush_tick == old @backflush_tick }
-  claim (result.stream is :sample) == (old @samples_left > 0)
-  claim if result.outcome is :rejected(_) { @samples_left == 0 }
 
   stream: Stream = if @samples_left > 0 { :sample } else { :reference }
   plan = Plan { stream, backflush_tick: @backflush_tick, clears_columns: @was_rejected }
@@ -201,50 +81,6 @@ pub fn Analyzer.run_cycle(edit self) -> Cycle {
   @was_rejected = outcome is :rejected(_)
   if @was_rejected { @samples_left = 0 }
   Cycle { stream, backflush_tick: plan.backflush_tick, outcome }
-}
-
-spec fn was_well_timed(named: [NamedPeak], used_tick: Int) -> Bool {
-  can_time_valve(named) and is_within_percent(used_tick, right_tick(named), percent: 4)
-}
-
-spec fn is_good_sample(named: [NamedPeak], calibration: Calibration) -> Bool {
-  has_methane_within(named, calibration, percent: 4)
-    and has_peaks_within(named, calibration, percent: 4)
-    and not has_excessive_unidentified_area(named)
-    and calibration.fills_loop(named, percent: 3)
-}
-
-// A held valve has to be in the gap that a sample's pentane shows. If the sample has C6+ but no
-// pentane, that's taken to have moved twice as far as its methane.
-spec fn Analyzer.suits_valve(self, named: [NamedPeak]) -> Bool {
-  if not @holds_valve { return true }
-  if peak_of(named, :pentane) is some(pentane) {
-    return is_between_pentane_and_hexane(@backflush_tick, pentane.tick)
-  }
-
-  if peak_of(named, :heavies) is none { return true }
-  methane = peak_of(named, :methane) else return false
-  usual = @calibration.ticks[Int(Component.methane)]
-  stretched = @calibration.ticks[Int(Component.pentane)] * (usual + 2 * (methane.tick - usual))
-  usual != 0 and is_between_pentane_and_hexane(@backflush_tick, stretched / usual)
-}
-
-// From 8.58% of the time of pentane's peak, to 10.42% of it less 0.86 seconds.
-spec fn is_between_pentane_and_hexane(backflush_tick: Int, pentane_tick: Int) -> Bool {
-  858 * pentane_tick <= 10_000 * backflush_tick <= 1042 * pentane_tick - 430_000
-}
-
-spec fn has_methane_within(named: [NamedPeak], calibration: Calibration, percent: Int) -> Bool {
-  methane = peak_of(named, :methane) else return false
-  is_within_percent(methane.tick, calibration.ticks[Int(Component.methane)], percent)
-}
-
-spec fn has_peaks_within(named: [NamedPeak], calibration: Calibration, percent: Int) -> Bool {
-  every each in named {
-    if each.component is some(component) and component is not :heavies {
-      is_within_percent(each.peak.tick, calibration.ticks[Int(component)], percent)
-    }
-  }
 }
 
 fn Analyzer.analyze(edit self, plan: Plan) -> Composition {
