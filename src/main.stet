@@ -1,14 +1,13 @@
 // Runs the analyzer on a simulated instrument, and prints a row for each cycle.
 import cli
-import system
-import ./analyzer { Analyzer, Cycle, SampleCount }
-import ./gas { Composition }
+import ./analyzer { Analyzer, Cycle }
 import ./instrument { Instrument, ticks_per_second }
-import ./limits { Limit }
-import ./period { Minutes, Period }
+import ./options { Options, read_options }
+import ./period { Period }
 import ./report { Style }
 import ./sequencer { Sequencer }
-import ./simulator { Fault, Simulator }
+import ./simulator { Simulator }
+import ./wells { well_gas }
 
 // Nothing moves a valve except the sequence that waits, injects and then flushes backward.
 claim never uses Instrument except [Sequencer.run]
@@ -16,65 +15,6 @@ claim never uses Instrument except [Sequencer.run]
 // Every run belongs to a cycle, and nothing but the table and the help goes to standard output.
 claim never uses Sequencer.run except [Analyzer.run_cycle]
 claim never uses Stdout except [run, cli.read, cli.report]
-
-type Well = lean | pipeline | rich
-
-table well_gas(well: Well) -> Composition {
-  :lean     => Composition.of([0, 8000, 978_000, 4000, 9000, 1000, 0, 0, 0, 0])
-  :pipeline => Composition.of([700, 15_000, 920_000, 8000, 40_000, 11_000, 2000, 2200, 600, 500])
-  :rich     => Composition.of([6000, 9000, 760_000, 20_000, 110_000, 55_000, 10_000, 19_000, 5000, 6000])
-}
-
-type CycleCount = Int where it >= 1
-
-// This goes a little past both ends of what a run and the valve have room for.
-type DriftPercent = Int where -40 <= it <= 40
-
-type BackflushTime = Duration where 12s <= it <= 28s, "must be from 12s to 28s"
-
-// Runs a simulated gas chromatograph, and prints each cycle's composition in parts per million, or
-// the reason that it was rejected.
-data Options {
-  cycles: CycleCount = 12,  // how many cycles to run
-  gas: Well = :pipeline,  // the gas to sample
-  drift: DriftPercent = 6,  // how much slower the columns are by the last cycle
-  samples: SampleCount = 4,  // the most samples between reference runs
-  backflush: BackflushTime = 19.2s,  // when the valve switches, until it's retimed
-  hold: Bool,  // keep the valve at the --backflush time, and say when it needs resetting
-  seed: Int = 1,  // chooses the noise
-  fault: List<(CycleCount, Fault)>,  // spoil a cycle, as in 3=door
-  change: List<(CycleCount, Well)>,  // sample another gas from a cycle on, as in 3=rich
-  quality: Bool,  // add each sample's heating value, relative density and Wobbe index
-  limit: List<Limit>,  // mark gas that's off spec, as in HV=38..42, and turn on --quality
-  period: Minutes?,  // print the samples' mean for each period of this length
-}
-  where fault.all(((cycle, _)) => cycle <= cycles), "--fault names a cycle after the last",
-    change.all(((cycle, _)) => cycle <= cycles), "--change names a cycle after the last",
-    Map.of_pairs(change).size == change.size, "--change names a cycle twice",
-    Set.of(limit.map(each => each.column)).size == limit.size, "--limit names a column twice"
-
-Options is cli.Cli {
-  gas as "--gas",
-  drift as "--drift PERCENT",
-  fault as "--fault CYCLE=KIND",
-  change as "--change CYCLE=GAS",
-  limit as "--limit NAME=LOW..HIGH",
-  period as "--period MINUTES"
-}
-
-// The drift grows evenly, from none in the first cycle.
-fn Options.drift_in(self, cycle: Int) -> F64 {
-  if cycle == 1 { return 0.0 }
-  F64(@drift) / 100.0 * F64(cycle - 1) / F64(@cycles - 1)
-}
-
-fn Options.faults_in(self, cycle: Int) -> List<Fault> {
-  @fault.filter(each => each.0 == cycle).map(each => each.1)
-}
-
-fn Options.style(self) -> Style {
-  Style { shows_quality: @quality or not @limit.is_empty(), limits: @limit, cycles: @cycles }
-}
 
 fn run(options: Options) {
   // After the header, each cycle prints one row, which is that cycle's. The only other lines are
@@ -200,28 +140,8 @@ fn print_period(period: Period, until: Int, style: Style) {
   Console.print(report.period_line(period, until, style))
 }
 
-// A slip such as `--change 3 rich` leaves a stray word, and cli's message for that names no option.
-fn name_the_option(take problem: cli.Error) -> cli.Error {
-  if problem.reason is not :no_operands { return problem }
-  words = Env.args()
-  for at, word in words {
-    (name, joined_value) = word.cut('=')
-    is_flag = name is "--hold" | "--quality"
-    if not is_flag and name is not "--limit" | "--period" | "--change" { continue }
-    next_at = if is_flag or joined_value is not none { at + 1 } else { at + 2 }
-    if words.get(next_at) is some(next) and not next.starts_with("--") {
-      return cli.invalid(
-        "gas-analyzer",
-        "{system.unquoted_line(name)} is followed by a word too many",
-      )
-    }
-  }
-
-  problem
-}
-
 fn main() -> u8 {
-  options = cli.read<Options>("gas-analyzer") catch e { return cli.report(name_the_option(e)) }
+  options = read_options() catch e { return cli.report(e) }
   run(options)
   0
 }

@@ -1,6 +1,9 @@
 // These tests run the real main on a simulated machine.
 import server/scenarios { CommandResult, run_command, start_command }
 import ./model { Ends, Request }
+import ./options { DriftPercent }
+import ./simulator { Fault }
+import ./wells { Well }
 
 fn with_tool(scene: fn()) { scenarios.run(main, autostart: false, scene) }
 
