@@ -1,10 +1,10 @@
 // Runs the analyzer on a simulated instrument, and prints a row for each cycle.
 import cli
-import ./analyzer { Analyzer, Cycle }
+import ./analyzer { Analyzer }
 import ./instrument { Instrument, ticks_per_second }
 import ./options { Options, read_options }
 import ./period { Period }
-import ./report { Style }
+import ./printer { Printer, print_period, print_row }
 import ./sequencer { Sequencer }
 import ./simulator { Simulator }
 import ./wells { well_gas }
@@ -66,45 +66,28 @@ fn run(options: Options) {
   var machine = Simulator(options.seed, well_gas(options.gas))
   var analyzer =
     Analyzer(options.backflush.ms() * ticks_per_second / 1000, options.samples, options.hold)
-  var open_period = options.period.map(minutes => Period.first(minutes))
   changes = Map.of_pairs(options.change)
-  style = options.style()
-  Console.print(report.header(style))
+  var printer = Printer(options.style(), options.period)
+  printer.print_header()
   for number in 1..=options.cycles {
     // The prover can do without the two counts of lines, but its search is then near its limit.
     invariant Console.print.calls.size == number + print_period.calls.size
     invariant print_row.calls.size == number - 1 and Analyzer.run_cycle.calls.size == number - 1
     invariant analyzer.holds_valve == options.hold
     invariant if options.hold { analyzer.backflush_tick == options.backflush.ms() / 20 }
-    invariant (open_period is none) == (options.period is none)
-    invariant if open_period is some(period) { is_next_to_print(period, options) }
-    invariant if open_period is some(period) { has_seen_the_rows(period) }
+    invariant printer.style.limits == options.limit
+    invariant (printer.open_period is none) == (options.period is none)
+    invariant if printer.open_period is some(period) { is_next_to_print(period, options) }
+    invariant if printer.open_period is some(period) { has_seen_the_rows(period) }
 
     if changes.get(number) is some(well) { machine.set_sample(well_gas(well)) }
     machine.set_drift(options.drift_in(number))
     machine.set_faults(options.faults_in(number))
     cycle = with Instrument = edit machine { analyzer.run_cycle() }
-    if edit open_period is some(period) {
-      second = report.printed_second(machine.ticks)
-      while period.end < second {
-        // This count shortens the search too.
-        invariant Console.print.calls.size == number + print_period.calls.size
-        invariant is_next_to_print(period, options)
-        invariant has_seen_the_rows(period)
-
-        print_period(period, period.end, style)
-        period = period.next()
-      }
-
-      period.count(second, cycle)
-    }
-
-    print_row(number, machine.ticks, cycle, style)
+    printer.print_cycle(number, machine.ticks, cycle)
   }
 
-  if open_period is some(period) {
-    print_period(period, report.printed_second(machine.ticks), style)
-  }
+  printer.finish(machine.ticks)
 }
 
 spec fn is_next_to_print(period: Period, options: Options) -> Bool {
@@ -120,24 +103,6 @@ spec fn has_seen_the_rows(period: Period) -> Bool {
         and seen.second == ticks / 50
         and seen.cycle == cycle
     }
-}
-
-fn print_row(number: Int, ticks: Int, cycle: Cycle, style: Style) {
-  claim Console.print.calls.size == 1
-  claim before Console.print(text) {
-    last report.row(number, ticks, cycle, style) returned row and row == text
-  }
-
-  Console.print(report.row(number, ticks, cycle, style))
-}
-
-fn print_period(period: Period, until: Int, style: Style) {
-  claim Console.print.calls.size == 1
-  claim before Console.print(text) {
-    last report.period_line(period, until, style) returned line and line == text
-  }
-
-  Console.print(report.period_line(period, until, style))
 }
 
 fn main() -> u8 {

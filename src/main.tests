@@ -1,7 +1,9 @@
 // These tests run the real main on a simulated machine.
 import server/scenarios { CommandResult, run_command, start_command }
+import ./analyzer { Cycle }
 import ./model { Ends, Request }
 import ./options { DriftPercent }
+import ./report
 import ./simulator { Fault }
 import ./wells { Well }
 
