@@ -1,6 +1,6 @@
 // The table that the command prints, with a row for each cycle and a line for each period.
 import ./analyzer { Cycle }
-import ./figures { Figures, all_columns, share_columns }
+import ./figures { Figures, TableColumn, all_columns, share_columns }
 import ./gas { Composition, million }
 import ./instrument { ticks_per_second }
 import ./integrator { max_peaks }
@@ -11,23 +11,22 @@ import ./rejection { Rejection }
 // How the table is laid out, and what's printed of the well's gas besides its shares. Only figures
 // that are printed are judged.
 pub data Style {
-  shows_quality: Bool = false,
-  limits: List<Limit> = [],
-  cycles: Int = 1,  // the table's length, which its first two columns need room for
+  shows_quality: Bool,
+  limits: List<Limit>,
+  cycles: Int,  // the table's length, which its first two columns need room for
 } where shows_quality or limits.is_empty()
 
-pub fn header(style: Style = Style {}) -> Text {
-  columns = if style.shows_quality { all_columns } else { share_columns }
+pub fn header(style: Style) -> Text {
   style.line(
     "cycle",
     "time",
     gas_and_valve("gas", "valve"),
-    cells(columns.map(column => "{column.heading()}")),
+    cells(style.columns().map(column => "{column.heading()}")),
   )
 }
 
 // `ticks` is how long the instrument had been on when the cycle ended.
-pub fn row(number: Int, ticks: Int, cycle: Cycle, style: Style = Style {}) -> Text {
+pub fn row(number: Int, ticks: Int, cycle: Cycle, style: Style) -> Text {
   claim if cycle.stream is :sample and cycle.outcome is :published(composition) {
     result.ends_with(well_cells(composition, style))
   }
@@ -36,7 +35,8 @@ pub fn row(number: Int, ticks: Int, cycle: Cycle, style: Style = Style {}) -> Te
   claim if cycle.stream is :reference or cycle.outcome is :rejected(_) { well_cells never called }
 
   outcome = match cycle.outcome {
-    :published(composition) if cycle.stream is :reference => share_cells(composition)
+    :published(composition) if cycle.stream is :reference =>
+      figure_cells(Figures.of(composition), share_columns)
     :published(composition) => well_cells(composition, style)
     :rejected(reason) => "  rejected: {explain(reason)}"
   }
@@ -63,6 +63,10 @@ pub fn period_line(period: Period, until: Int, style: Style) -> Text {
   style.line(label, clock(until), counts, outcome)
 }
 
+fn Style.columns(self) -> [TableColumn] {
+  if @shows_quality { all_columns } else { share_columns }
+}
+
 fn Style.line(self, label: Str, time: Str, middle: Str, rest: Str) -> Text {
   // A cycle takes under an hour, so the hours never have more digits than the cycles do.
   digits = "{@cycles}".size
@@ -79,28 +83,23 @@ fn well_cells(composition: Composition, style: Style) -> Text {
     figures = Figures.of(composition)
     is_on_spec = every limit in style.limits { meets_limit(figures.get(limit.column), limit) }
     if is_on_spec {
-      result == figure_cells(figures)
+      result == figure_cells(figures, all_columns)
     } else {
-      result.starts_with(figure_cells(figures) + "  off spec: ")
+      result.starts_with(figure_cells(figures, all_columns) + "  off spec: ")
     }
   }
 
-  if not style.shows_quality { return share_cells(composition) }
   figures = Figures.of(composition)
-  figure_cells(figures) + mark(find_breaches(figures, style.limits))
+  figure_cells(figures, style.columns()) + mark(find_breaches(figures, style.limits))
 }
 
-fn figure_cells(figures: Figures) -> Text {
-  cells(all_columns.map(column => column.format(figures.get(column))))
+fn figure_cells(figures: Figures, columns: [TableColumn]) -> Text {
+  cells(columns.map(column => column.format(figures.get(column))))
 }
 
 fn mark(breaches: [Breach]) -> Text {
   if breaches.is_empty() { return "" }
   "  off spec: " + breaches.map(each => "{each.column.heading()} {each.side.name}").join(", ")
-}
-
-fn share_cells(composition: Composition) -> Text {
-  cells(composition.shares.map(share => "{share}"))
 }
 
 fn cells(texts: [Text]) -> Text { texts.map(text => " {text.pad_start(6)}").join("") }

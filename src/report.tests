@@ -2,9 +2,11 @@ import ./analyzer { Outcome }
 import ./gas { Component, certificate }
 import ./instrument { Stream }
 
+const plain = Style { shows_quality: false, limits: [], cycles: 12 }
+
 test "a composition lines up under the header" {
   cycle = Cycle { stream: :reference, backflush_tick: 961, outcome: :published(certificate) }
-  expect [header(), row(7, 3725 * 50, cycle)] == [
+  expect [header(plain), row(7, 3725 * 50, cycle, plain)] == [
     "cycle      time  gas        valve    C6+     N2    CH4    CO2   C2H6   C3H8    iC4    nC4    iC5    nC5",
     "    7   1:02:05  reference 19.22s   1000  25000 896000  10000  50000  10000   3000   3000   1000   1000",
   ]
@@ -17,12 +19,12 @@ test "a reference row and a rejection have no quality" {
     (Stream.sample, Outcome.rejected(:spike)),
   )
   cycle = Cycle { stream, backflush_tick: 960, outcome }
-  expect row(1, 0, cycle, Style { shows_quality: true }) == row(1, 0, cycle)
+  expect row(1, 0, cycle, Style { ..plain, shows_quality: true }) == row(1, 0, cycle, plain)
 }
 
 test "a rejection takes the place of the shares" {
   cycle = Cycle { stream: :sample, backflush_tick: 600, outcome: :rejected(:unidentified(5001)) }
-  expect row(12, 0, cycle)
+  expect row(12, 0, cycle, plain)
     == "   12   0:00:00  sample    12.00s  rejected: 0.51% of the area is unidentified"
 }
 
@@ -59,7 +61,7 @@ fn tick_in(word: Str) -> Int? {
 test "every time that the valve can have reads back from its row" {
   for tick in 600..=1400 {
     outcome = Outcome.rejected(:valve_mistimed(2000 - tick))
-    text = row(1, 0, Cycle { stream: :reference, backflush_tick: tick, outcome })
+    text = row(1, 0, Cycle { stream: :reference, backflush_tick: tick, outcome }, plain)
     words = text.words().list()
     expect tick_in(words[3]) == tick and tick_in(words[words.size - 1]) == 2000 - tick
   }
@@ -70,11 +72,13 @@ test "any composition reads back from its row" (amounts: [u16; 10], main: Compon
   for at, amount in amounts { weights[at] = amount }
   weights[Int(main)] += 1
   composition = Composition.of(weights)
-  text = row(1, 0, Cycle { stream: :sample, backflush_tick: 960, outcome: :published(composition) })
+  cycle = Cycle { stream: :sample, backflush_tick: 960, outcome: :published(composition) }
+  text = row(1, 0, cycle, plain)
   expect text.words().list()[4..].filter_map(word => word.to_int()) == composition.shares[..]
 }
 
 test "any rejection is one line, which ends with its reason" (reason: Rejection) {
-  text = row(1, 0, Cycle { stream: :sample, backflush_tick: 960, outcome: :rejected(reason) })
+  cycle = Cycle { stream: :sample, backflush_tick: 960, outcome: :rejected(reason) }
+  text = row(1, 0, cycle, plain)
   expect text.lines().size == 1 and text.ends_with("rejected: {explain(reason)}")
 }
