@@ -1,5 +1,6 @@
-// A plain version of --quality, --limit and --period, written from the ticket's words. It reworks
-// the table that's printed without them, and shares no code with the program.
+// A plain version of --quality, --limit and --period, which follows the rules and formulas that
+// README.md and NOTES.md give for them. It reworks the table that's printed without those options.
+// It shares no code or constants with the program, so that one slip can't change both.
 
 pub const headings: List<Text> = [
   "C6+", "N2", "CH4", "CO2", "C2H6", "C3H8", "iC4", "nC4", "iC5", "nC5", "HV", "RD", "Wobbe",

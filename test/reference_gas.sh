@@ -12,6 +12,9 @@ expect_table() {
   test "$(cksum < out)" = "$checksum"
 }
 
+# Reference gas was once given wrong reasons in these four tables. Each checksum is what cksum
+# prints for the whole table that the owner gave as the right one. To compare a failing table with
+# it, see `git show 0623a0b:ticket.jsonl`. Only renew a checksum if the table is meant to change.
 expect_table "2503656763 23488" --hold --cycles 240 --drift -40 <<END
   238  39:16:06  reference 19.20s  rejected: the valve would have to switch at 11.66s, out of its range
   239  39:26:36  reference 19.20s  rejected: the valve would have to switch at 11.62s, out of its range
@@ -38,7 +41,7 @@ END
 
 # The range of drift, in steps of 0.01%, with a valve that follows it, and one that's held early, as
 # usual and late. The gas is good, so only the valve's time or the run's length can be at fault.
-# The time that a row names has to be within about 2% of pentane's, which is 19.33s on new columns.
+# The time that a row names has to be within 2.1% of pentane's, which is 19.33s on new columns.
 for valve in "" "--hold --backflush 12s" "--hold" "--hold --backflush 27s"; do
   for drift in -40 40; do
     "$PROGRAM" $valve --cycles 4001 --drift "$drift" --samples 1 > out

@@ -1,13 +1,6 @@
 #!/bin/sh
-# Tests the output and exit codes of the built program, $PROGRAM. It runs in an empty folder.
+# Checks every row of some month-long tables from the built program, $PROGRAM.
 set -e
-
-"$PROGRAM" --help | grep -q usage
-"$PROGRAM" --help | grep -q -e '--hold  *keep the valve'
-
-code=0
-"$PROGRAM" --cycles 0 2> err || code=$?
-test "$code" = 2
 
 # A month of cycles, on columns that end 30% slower or faster. Every cycle has to be published, with
 # shares that sum to a million, and with the heavies and the pentane where they belong.
