@@ -1,16 +1,26 @@
+import ./accuracy { expect_close }
+import ./exact_peaks { factory_ticks, peaks_for }
 import ./gas { PerComponent, certificate }
 import ./instrument { Counts, Instrument, Power, Readings, run_ticks }
 import ./integrator { Area, Integrator, Peak }
 import ./quality { Quality }
 import ./simulator { Fault, Simulator }
+import ./wells { well_gas }
 
-const field_gas = Composition.of([700, 15_000, 920_000, 8000, 40_000, 11_000, 2000, 2200, 600, 500])
+const pipeline_gas = well_gas(:pipeline)
+
+// Returns the valve's right time on columns that have drifted by a percentage, or a time that's so
+// many thousandths off it. New columns bring pentane at 211.4 seconds where the factory has 210, so
+// there it's 966.4 ticks and not 960.
+fn valve_tick_for(percent: Int, thousandths_off: Int = 0) -> BackflushTick {
+  9664 * (100 + percent) * (1000 + thousandths_off) / 1_000_000
+}
 
 // The analyzer on a simulated instrument.
 type Rig { analyzer: Analyzer, machine: Simulator, sample: Composition }
 
 fn Rig.new(
-  sample: Composition = field_gas,
+  sample: Composition = pipeline_gas,
   backflush_tick: BackflushTick = 960,
   seed: Int = 1,
   holds_valve: Bool = false,
@@ -25,17 +35,10 @@ fn Rig.cycle(edit self, drift: F64 = 0.0) -> Cycle {
   cycle = with Instrument = edit @machine { @analyzer.run_cycle() }
   if cycle.outcome is :published(measured) {
     expect @machine.columns.heavies_leaked < 0.001 and @machine.columns.pentane_lost < 0.001
-    if cycle.stream is :sample { expect_close(measured, @sample) }
+    if cycle.stream is :sample { expect_close(measured.shares, @sample, :any_columns) }
   }
 
   cycle
-}
-
-// Each share has to be right to within 1% and 15 parts per million.
-fn expect_close(measured: Composition, actual: Composition) {
-  for at, share in actual.shares {
-    expect (measured.shares[at] - share).abs() <= share / 100 + 15
-  }
 }
 
 // Returns a letter for each cycle: R for reference gas and S for a sample, small if it's rejected.
@@ -118,7 +121,7 @@ test "any natural gas is measured, on columns of any age" (
   amounts[2] = 1_000_000 - amounts.sum()
 
   drift = F64(drift_percent) / 100.0
-  var rig = Rig(Composition.of(amounts), 966 * (100 + drift_percent) / 100, seed)
+  var rig = Rig(Composition.of(amounts), valve_tick_for(drift_percent), seed)
   expect rig.letters([drift, drift]) == "RS"
 }
 
@@ -178,6 +181,8 @@ test "from any valve time, on columns of any age, two reference runs are enough"
   expect rig.letters([drift; 3]) is "RSS" | "rRS"
 }
 
+const hexane_in_methane = Composition.of([700, 0, 999_300, 0, 0, 0, 0, 0, 0, 0])
+
 // The next two tests ask whether 4% is tight enough, by crossing that limit in small steps while
 // `Rig.cycle` looks at where the hexane and the pentane really went.
 
@@ -186,7 +191,7 @@ test "the worst valve time that a reference run is published with does no harm" 
   (percent, sign) = (each(-34, 0, 34), each(-1, 1))
   var letters = ""
   for thousandths in 30..=54 by 3 {
-    var rig = Rig(backflush_tick: 966 * (100 + percent) * (1000 + sign * thousandths) / 100_000)
+    var rig = Rig(backflush_tick: valve_tick_for(percent, sign * thousandths))
     letters.add(rig.letters([F64(percent) / 100.0]))
   }
 
@@ -199,9 +204,8 @@ test "the worst drift that a sample is published with does no harm" {
   drift = F64(percent) / 100.0
 
   // A gas's last peak reaches the limit first. Pentane feels all of the drift, and methane 0.81.
-  hexane_in_methane = Composition.of([700, 0, 999_300, 0, 0, 0, 0, 0, 0, 0])
-  (sample, aging) = each((field_gas, 1.0), (hexane_in_methane, 0.81))
-  var rig = Rig(sample, backflush_tick: 966 * (100 + percent) / 100), letters = ""
+  (sample, aging) = each((pipeline_gas, 1.0), (hexane_in_methane, 0.81))
+  var rig = Rig(sample, backflush_tick: valve_tick_for(percent)), letters = ""
   expect rig.letters([drift]) == "R"
   for thousandths in 35..=47 {
     // This moves the last peak by so many thousandths.
@@ -216,7 +220,7 @@ test "the worst drift that a sample is published with does no harm" {
 // Returns a rig that has just published a reference run, with its valve held nearly 4% early or
 // late.
 fn Rig.held_at_the_limit(sample: Composition, percent: Int, sign: Int) -> Rig {
-  right = 9664 * (100 + percent) / 1000
+  right = valve_tick_for(percent)
   held = right + sign * (right * 38 / 1000)
   var rig = Rig(sample, backflush_tick: held, holds_valve: true)
   expect rig.letters([F64(percent) / 100.0]) == "R"
@@ -229,7 +233,7 @@ test "a sample is rejected for its held valve just before that would do harm" {
   // A late valve can only leak a thousandth of the hexane on fast columns.
   (percent, sign) = each((-35, -1), (0, -1), (30, -1), (-37, 1), (-30, 1))
   drift = F64(percent) / 100.0
-  var rig = Rig.held_at_the_limit(field_gas, percent, sign), published = 0, rejected = 0
+  var rig = Rig.held_at_the_limit(pipeline_gas, percent, sign), published = 0, rejected = 0
   for thousandths in 20..=39 {
     var later = copy rig
     cycle = later.cycle(drift - F64(sign * thousandths) / 1000.0 * (1.0 + drift))
@@ -247,7 +251,6 @@ test "a held valve does no harm to gas that has hexane, but no pentane to time i
   set_time_limit(120s)
   (percent, sign) = (each(-35, -33, -20, 0, 25), each(-1, 1))
   drift = F64(percent) / 100.0
-  hexane_in_methane = Composition.of([700, 0, 999_300, 0, 0, 0, 0, 0, 0, 0])
   var rig = Rig.held_at_the_limit(hexane_in_methane, percent, sign), letters = ""
   for thousandths in 0..=56 by 2 {
     var later = copy rig
@@ -268,7 +271,7 @@ test "however the columns creep, a held valve stays put and nothing false is pub
   seed: u8,
 ) {
   set_time_limit(120s)
-  held = 966 * (100 + percent) * (1000 + error) / 100_000
+  held = valve_tick_for(percent, error)
   var rig = Rig(backflush_tick: held, seed: seed, holds_valve: true), drift = F64(percent) / 100.0
   expect rig.cycle(drift).backflush_tick == held
   for (creep, fault) in steps {
@@ -283,10 +286,11 @@ type Offset = Int where -250 <= it <= 250
 type SpikeTicks = Int where 1 <= it <= 5
 type SpikeCounts = Int where -100_000 <= it <= 100_000
 
-// A simulated instrument, whose detector picks up one spike in a run. The run's first tick is 1.
-type Spiked { machine: Simulator, from: Int, ticks: Int, counts: Int, tick: Int? = none }
+// A simulated instrument, whose detector has counts added to one stretch of a run's readings. The
+// run's first tick is 1.
+type Interference { machine: Simulator, from: Int, ticks: Int, counts: Int, tick: Int? = none }
 
-Spiked is Instrument {
+Interference is Instrument {
   fn read(edit self) -> Readings {
     readings = with Instrument = edit @machine { Instrument.read() }
     tick = (@tick else return readings) + 1
@@ -321,12 +325,21 @@ Spiked is Instrument {
   }
 }
 
-// Runs a cycle with counts added to some of its readings.
-fn Rig.spiked_cycle(edit self, from: Int, ticks: Int, counts: Int) -> Cycle {
-  var spiked = Spiked { machine: @machine, from, ticks, counts }
-  cycle = with Instrument = edit spiked { @analyzer.run_cycle() }
-  @machine = take spiked.machine
+// Runs a cycle with counts added to so many of its readings.
+fn Rig.cycle_with_added(edit self, from: Int, ticks: Int, counts: Int) -> Cycle {
+  var instrument = Interference { machine: @machine, from, ticks, counts }
+  cycle = with Instrument = edit instrument { @analyzer.run_cycle() }
+  @machine = take instrument.machine
   cycle
+}
+
+fn Rig.cycle_with_spike(edit self, from: Int, ticks: SpikeTicks, counts: Int) -> Cycle {
+  @cycle_with_added(from, ticks, counts)
+}
+
+// A step lasts to the run's end.
+fn Rig.cycle_with_step(edit self, from: Int, counts: Int) -> Cycle {
+  @cycle_with_added(from, run_ticks, counts)
 }
 
 test "wherever a spike falls, in either gas, every sample that's published is true" (
@@ -344,30 +357,42 @@ test "wherever a spike falls, in either gas, every sample that's published is tr
   // A spike does the most harm on a peak, so it's tried near each one.
   for from in start.analyzer.calibration.ticks.map(tick => tick + offset) + [anywhere] {
     var rig = copy start
-    :published(measured) = rig.spiked_cycle(from, ticks, counts).outcome else continue
+    :published(measured) = rig.cycle_with_spike(from, ticks, counts).outcome else continue
 
     // A spoiled reference run would show in the sample after it.
-    if stream is :sample { expect_close(measured, field_gas) } else { _ = rig.cycle() }
+    if stream is :sample {
+      expect_close(measured.shares, pipeline_gas, :any_columns)
+    } else {
+      _ = rig.cycle()
+    }
   }
 }
 
 // The next three tests keep README.md's figures for a step in the baseline true.
 
-// Holds a sample of pipeline gas to those figures, and returns the errors in its methane, in the
-// worst of its other shares, and in thousandths of its HV.
-fn expect_within_step_error(measured: Composition) -> [Int; 3] {
-  var errors = Component.all.map(each => (measured.share(each) - field_gas.share(each)).abs())
+// How far a sample of pipeline gas is from the truth.
+data Errors {
+  methane: Int = 0,        // in parts per million
+  other_share: Int = 0,    // the worst of them
+  heating_value: Int = 0,  // in thousandths of a MJ/m³
+}
+
+fn Errors.of(measured: Composition) -> Errors {
+  var errors = Component.all.map(each => (measured.share(each) - pipeline_gas.share(each)).abs())
   methane = errors.remove(Int(Component.methane))
-  other = errors.max() else panic("there are other components")
-  heating_value = (Quality.of(measured).heating_value - Quality.of(field_gas).heating_value).abs()
-  expect methane <= 1100 and other <= 700 and heating_value <= 60
-  [methane, other, heating_value]
+  other_share = errors.max() else panic("there are other components")
+  heating_value = Quality.of(measured).heating_value - Quality.of(pipeline_gas).heating_value
+  Errors { methane, other_share, heating_value: heating_value.abs() }
+}
+
+fn expect_within_step_error(errors: Errors) {
+  expect errors.methane <= 1100 and errors.other_share <= 700 and errors.heating_value <= 60
 }
 
 test "a step of 350 counts at 178 seconds passes, and adds a quarter to iC5" {
   var rig = Rig()
   expect rig.letters([0.0]) == "R"
-  expect rig.spiked_cycle(178 * 50, run_ticks, 350).outcome is :published(measured)
+  expect rig.cycle_with_step(178 * 50, 350).outcome is :published(measured)
     and measured.share(:isopentane) == 751
     and Quality.of(measured).heating_value == 39_274
 }
@@ -385,13 +410,13 @@ test "a step that passes, in either gas, is under 600 counts and does only so mu
   seed: u8,
 ) {
   set_time_limit(120s)
-  var start = Rig(backflush_tick: 966 * (100 + percent) / 100, seed: seed)
+  var start = Rig(backflush_tick: valve_tick_for(percent), seed: seed)
   expect start.letters([F64(percent) / 100.0]) == "R"
   if stream is :reference { start.analyzer.samples_left = 0 }
 
   for from in [start.analyzer.calibration.ticks[Int(near)] + 2 * offset, anywhere] {
     var rig = copy start
-    var cycle = rig.spiked_cycle(from, run_ticks, counts)
+    var cycle = rig.cycle_with_step(from, counts)
     if cycle.outcome is :rejected(_) { continue }
 
     // A step only shows in full if the run has two readings on each side of it.
@@ -401,7 +426,7 @@ test "a step that passes, in either gas, is under 600 counts and does only so mu
     }
 
     expect cycle.outcome is :published(_)
-    if cycle.outcome is :published(measured) { _ = expect_within_step_error(measured) }
+    if cycle.outcome is :published(measured) { expect_within_step_error(Errors.of(measured)) }
   }
 }
 
@@ -415,11 +440,11 @@ fn Rig.signal(edit self, drift: F64) -> List<Counts> {
 // The rule for spikes is left out here, so that no luck with the noise is needed to get past it.
 test "the largest step that could pass comes near README.md's figures, and never exceeds them" {
   set_time_limit(120s)
-  var worst = [0; 3]
+  var worst = Errors {}
 
   // A search of every drift found the worst HV at the first, and the worst shares at the second.
   for percent in [-13, 18] {
-    var rig = Rig(backflush_tick: 966 * (100 + percent) / 100)
+    var rig = Rig(backflush_tick: valve_tick_for(percent))
     uncalibrated = copy rig.analyzer
     reference = rig.signal(F64(percent) / 100.0)
     sample = rig.signal(F64(percent) / 100.0)
@@ -439,13 +464,17 @@ test "the largest step that could pass comes near README.md's figures, and never
             continue
           }
 
-          for at, error in expect_within_step_error(measured) { worst[at] = max(worst[at], error) }
+          errors = Errors.of(measured)
+          expect_within_step_error(errors)
+          worst.methane = max(worst.methane, errors.methane)
+          worst.other_share = max(worst.other_share, errors.other_share)
+          worst.heating_value = max(worst.heating_value, errors.heating_value)
         }
       }
     }
   }
 
-  expect worst[0] > 850 and worst[1] > 550 and worst[2] > 50
+  expect worst.methane > 850 and worst.other_share > 550 and worst.heating_value > 50
 }
 
 fn peaks_with_step(signal: [Counts], from: Int, counts: Int) -> Chromatogram {
@@ -457,19 +486,11 @@ fn peaks_with_step(signal: [Counts], from: Int, counts: Int) -> Chromatogram {
 
 // The rest of these tests hand the analyzer exact peaks, to try its limits to the tick.
 
-const factory_ticks = [1200, 2150, 2500, 3100, 3700, 5000, 6500, 7400, 9500, 10_500]
-const factory_responses = [1600, 546, 468, 624, 663, 845, 1066, 1105, 1326, 1365]
-
 // Returns the peaks that a gas gives the analyzer, on columns that take so many thousandths of the
 // factory's time.
 fn Analyzer.peaks_of(self, mixture: Composition, thousandths: Int = 1000) -> Chromatogram {
-  present = Component.all.map(component => Int(component)).filter(at => mixture.shares[at] > 0)
-  peaks = present.map(at => Peak {
-    tick: if at == 0 { @backflush_tick * 5 / 4 } else { factory_ticks[at] * thousandths / 1000 },
-    area: mixture.shares[at] * factory_responses[at],
-  })
-
-  Chromatogram { peaks, is_cut_off: false }
+  named = peaks_for(mixture.shares, thousandths, @backflush_tick)
+  Chromatogram { peaks: named.map(each => each.peak), is_cut_off: false }
 }
 
 fn calibrated() -> Analyzer {
@@ -479,29 +500,29 @@ fn calibrated() -> Analyzer {
 }
 
 test "a reference run's valve may be 4% from the right time, and is moved either way" {
-  (start, is_near) = each((959, false), (960, true), (1040, true), (1041, false))
+  (start, passes) = each((959, false), (960, true), (1040, true), (1041, false))
   var analyzer = Analyzer(start, 3)
   found = analyzer.peaks_of(certificate, 1042)
-  if is_near {
+  if passes {
     expect analyzer.analyze_reference(found) == certificate
   } else {
     expect analyzer.analyze_reference(found) fails :valve_mistimed(1000)
   }
 
-  expect analyzer.backflush_tick == 1000 and analyzer.samples_left == if is_near { 3 } else { 0 }
+  expect analyzer.backflush_tick == 1000 and analyzer.samples_left == if passes { 3 } else { 0 }
 }
 
 test "a held valve may be 4% from the right time, and isn't moved either way" {
-  (held, is_near) = each((959, false), (960, true), (1040, true), (1041, false))
+  (held, passes) = each((959, false), (960, true), (1040, true), (1041, false))
   var analyzer = Analyzer(held, 3, holds_valve: true)
   found = analyzer.peaks_of(certificate, 1042)
-  if is_near {
+  if passes {
     expect analyzer.analyze_reference(found) == certificate
   } else {
     expect analyzer.analyze_reference(found) fails :held_valve_mistimed(1000)
   }
 
-  expect analyzer.backflush_tick == held and analyzer.samples_left == if is_near { 3 } else { 0 }
+  expect analyzer.backflush_tick == held and analyzer.samples_left == if passes { 3 } else { 0 }
 }
 
 test "a mistimed held valve is the reason after one out of range, and ahead of a cut-off peak" {
@@ -519,17 +540,18 @@ test "a mistimed held valve is the reason after one out of range, and ahead of a
 test "a sample's methane may move by 4%, and by 2% before reference gas is due" {
   var analyzer = calibrated()
   sign = each(-1, 1)
-  expect analyzer.analyze_sample(analyzer.peaks_of(field_gas, 1000 + sign * 41)) fails :drifted
+  expect analyzer.analyze_sample(analyzer.peaks_of(pipeline_gas, 1000 + sign * 41)) fails :drifted
 
   (moved, samples_left) = each((20, 2), (21, 0), (40, 0))
-  expect analyzer.analyze_sample(analyzer.peaks_of(field_gas, 1000 + sign * moved)) == field_gas
+  expect analyzer.analyze_sample(analyzer.peaks_of(pipeline_gas, 1000 + sign * moved))
+    == pipeline_gas
   expect analyzer.samples_left == samples_left
 }
 
 test "each of a sample's peaks may move by exactly 4%, and not by a tick more" {
   (sign, at) = (each(-1, 1), each(1..10))
-  var analyzer = calibrated(), found = analyzer.peaks_of(field_gas, 1000 + sign * 40)
-  expect analyzer.analyze_sample(found) == field_gas
+  var analyzer = calibrated(), found = analyzer.peaks_of(pipeline_gas, 1000 + sign * 40)
+  expect analyzer.analyze_sample(found) == pipeline_gas
   found.peaks[at].tick += sign
   expect analyzer.analyze_sample(found) fails :drifted
 }
@@ -539,9 +561,9 @@ test "a held valve has to be in the gap that a sample's pentane shows, to the ti
     each((922, 1000, 1023, 10_745, 1), (655, 657, 638, 6699, -1))
   var analyzer = Analyzer(held, 3, holds_valve: true)
   expect analyzer.analyze_reference(analyzer.peaks_of(certificate, reference)) == certificate
-  var found = analyzer.peaks_of(field_gas, sample)
+  var found = analyzer.peaks_of(pipeline_gas, sample)
   found.peaks[9].tick = last_good_tick
-  expect analyzer.analyze_sample(found) == field_gas
+  expect analyzer.analyze_sample(found) == pipeline_gas
   found.peaks[9].tick += step
   expect analyzer.analyze_sample(found) fails :drifted_from_held_valve
 }
@@ -552,7 +574,7 @@ test "the held valve is a sample's last reason, and none for gas with no hexane 
   lean = Composition.of([0, 8000, 978_000, 4000, 9000, 1000, 0, 0, 0, 0])
   expect analyzer.analyze_sample(analyzer.peaks_of(lean, 1040)) == lean
 
-  var found = analyzer.peaks_of(field_gas, 1040)
+  var found = analyzer.peaks_of(pipeline_gas, 1040)
   expect analyzer.analyze_sample(found) fails :drifted_from_held_valve
   found.peaks[2].area /= 2
   expect analyzer.analyze_sample(found) fails :wrong_total(_)
@@ -563,19 +585,19 @@ test "the held valve is a sample's last reason, and none for gas with no hexane 
 test "C6+ may move by over 4%, as it does when the valve is moved that far" {
   var analyzer = Analyzer(960, 3)
   expect analyzer.analyze_reference(analyzer.peaks_of(certificate, 1042)) == certificate
-  found = analyzer.peaks_of(field_gas, 1042)
+  found = analyzer.peaks_of(pipeline_gas, 1042)
   expect analyzer.calibration.ticks[0] == 1200 and found.peaks[0].tick == 1250
-  expect analyzer.analyze_sample(found) == field_gas
+  expect analyzer.analyze_sample(found) == pipeline_gas
 }
 
 test "methane alone decides whether reference gas comes early" {
-  var analyzer = calibrated(), found = analyzer.peaks_of(field_gas, 1035)
+  var analyzer = calibrated(), found = analyzer.peaks_of(pipeline_gas, 1035)
   found.peaks[2].tick = 2550
-  expect analyzer.analyze_sample(found) == field_gas and analyzer.samples_left == 2
+  expect analyzer.analyze_sample(found) == pipeline_gas and analyzer.samples_left == 2
 }
 
 test "a peak that has moved is the reason after a cut-off one, and ahead of the areas' reasons" {
-  var analyzer = calibrated(), found = analyzer.peaks_of(field_gas, 1030)
+  var analyzer = calibrated(), found = analyzer.peaks_of(pipeline_gas, 1030)
   found.peaks[9].tick = 11_025
   expect analyzer.analyze_sample(Chromatogram { ..found, is_cut_off: true }) fails :cut_off
 
@@ -587,7 +609,7 @@ test "a peak that has moved is the reason after a cut-off one, and ahead of the 
 
 test "a sample whose pentane is 14% late is rejected, though its methane is on time" {
   // Each peak after methane is 2% later than the last, so they're all still named.
-  var analyzer = calibrated(), found = analyzer.peaks_of(field_gas)
+  var analyzer = calibrated(), found = analyzer.peaks_of(pipeline_gas)
   for at in 3..10 {
     found.peaks[at].tick = factory_ticks[at] * (100 + 2 * (at - 2)) / 100
   }
@@ -605,7 +627,7 @@ test "a sample is published just when every peak that it has is within 4%" (
   steps: [Step; 10],
   is_absent: [Bool; 10],
 ) {
-  var amounts = certificate.shares, ticks = List<Int>(), shift: Int = methane_shift, is_near = true
+  var amounts = certificate.shares, ticks = List<Int>(), shift: Int = methane_shift, passes = true
   for at, component in Component.all {
     if is_absent[at] and component is not :methane {
       amounts[Int(Component.methane)] += certificate.shares[at]
@@ -622,13 +644,13 @@ test "a sample is published just when every peak that it has is within 4%" (
 
     tick = factory_ticks[at] * (1000 + moved) / 1000
     ticks.push(tick)
-    if (tick - factory_ticks[at]).abs() * 25 > factory_ticks[at] { is_near = false }
+    if (tick - factory_ticks[at]).abs() * 25 > factory_ticks[at] { passes = false }
   }
 
   mixture = Composition.of(amounts)
   var analyzer = calibrated(), found = analyzer.peaks_of(mixture)
   for at, edit peak in found.peaks { peak.tick = ticks[at] }
-  if is_near {
+  if passes {
     expect analyzer.analyze_sample(found) == mixture
   } else {
     expect analyzer.analyze_sample(found) fails :drifted
@@ -637,7 +659,7 @@ test "a sample is published just when every peak that it has is within 4%" (
 
 test "a sample that's cut off, or has no peaks, is rejected" {
   var analyzer = calibrated()
-  found = analyzer.peaks_of(field_gas)
+  found = analyzer.peaks_of(pipeline_gas)
   expect analyzer.analyze_sample(Chromatogram { ..found, is_cut_off: true }) fails :cut_off
   expect analyzer.analyze_sample(Chromatogram { ..found, peaks: [] }) fails :missing(:methane)
 }
@@ -648,9 +670,9 @@ test "a sample is named by the last reference run, and a reference run by the fa
   reference.peaks[9].tick = 10_710
   expect analyzer.analyze_reference(reference) == certificate
 
-  var sample = analyzer.peaks_of(field_gas)
+  var sample = analyzer.peaks_of(pipeline_gas)
   sample.peaks[9].tick = 10_920
-  expect analyzer.analyze_sample(sample) == field_gas
+  expect analyzer.analyze_sample(sample) == pipeline_gas
 
   analyzer.samples_left = 0
   reference = analyzer.peaks_of(certificate)
@@ -662,11 +684,11 @@ test "a sample is measured by the latest reference run" {
   // The detector gives 10% more, which no sample could pass by the first calibration.
   var analyzer = calibrated()
   analyzer.samples_left = 0
-  var reference = analyzer.peaks_of(certificate), sample = analyzer.peaks_of(field_gas)
+  var reference = analyzer.peaks_of(certificate), sample = analyzer.peaks_of(pipeline_gas)
   for edit peak in reference.peaks { peak.area = peak.area * 11 / 10 }
   for edit peak in sample.peaks { peak.area = peak.area * 11 / 10 }
   expect analyzer.analyze_reference(reference) == certificate
-  expect analyzer.analyze_sample(sample) == field_gas
+  expect analyzer.analyze_sample(sample) == pipeline_gas
 }
 
 // The integrator gives at most 32 peaks, and none before tick 120.

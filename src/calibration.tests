@@ -1,16 +1,8 @@
+import ./exact_peaks { factory_ticks, peaks_for }
 import ./integrator { Peak }
 
 // The claims take these figures as given.
-expect factory.ticks == [1200, 2150, 2500, 3100, 3700, 5000, 6500, 7400, 9500, 10_500]
-
-// Returns the peaks that these amounts would give on an instrument fresh from the factory.
-fn peaks_for(amounts: PerComponent) -> List<NamedPeak> {
-  Component.all.filter(component => amounts[Int(component)] > 0).map(component => {
-    at = Int(component)
-    peak = Peak { tick: factory.ticks[at], area: amounts[at] * factory_areas_per_part[at] }
-    NamedPeak { peak, component }
-  })
-}
+expect factory.ticks == factory_ticks
 
 fn methane(parts: Int) -> List<NamedPeak> { peaks_for([0, 0, parts, 0, 0, 0, 0, 0, 0, 0]) }
 

@@ -1,11 +1,12 @@
+import ./exact_peaks { peaks_for }
+import ./gas { certificate }
 import ./integrator { Peak }
 
-// Returns the factory's peaks up to a last component, with the light ones' times scaled.
+// Returns the reference gas's peaks up to a last component, at a percentage of the factory's times.
 fn peaks_until(last: Component, percent: Int) -> List<NamedPeak> {
-  Component.all.filter(component => Int(component) <= Int(last)).map(component => {
-    tick = factory.ticks[Int(component)] * (if component is :heavies { 100 } else { percent }) / 100
-    NamedPeak { peak: Peak { tick, area: 1000 }, component }
-  })
+  var amounts = certificate.shares
+  for at in Int(last) + 1..amounts.size { amounts[at] = 0 }
+  peaks_for(amounts, thousandths: 10 * percent)
 }
 
 test "the valve's time follows the peaks, even if the pentanes never came" {
