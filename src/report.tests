@@ -1,6 +1,8 @@
 import ./analyzer { Outcome }
 import ./gas { Component, certificate }
 import ./instrument { Stream }
+import ./options { Options }
+import ./wells { Well, well_gas }
 
 const plain = Style { shows_quality: false, limits: [], cycles: 12 }
 
@@ -81,4 +83,49 @@ test "any rejection is one line, which ends with its reason" (reason: Rejection)
   cycle = Cycle { stream: :sample, backflush_tick: 960, outcome: :rejected(reason) }
   text = row(1, 0, cycle, plain)
   expect text.lines().size == 1 and text.ends_with("rejected: {explain(reason)}")
+}
+
+// Returns the positions just after each of a line's words.
+fn word_ends(line: Str) -> List<Int> {
+  List
+    .filled_by(line.size, at => at + 1)
+    .filter(end => line[end - 1] != ' ' and (end == line.size or line[end] == ' '))
+}
+
+type Digits = Int where 1 <= it <= 13  // A longer table's count of ticks would overflow.
+type Leading = Int where 1 <= it <= 9
+
+// A cycle takes under an hour, so the tables that are tried here can last an hour for each.
+test "in a table of any length, every column lines up with its heading" (
+  digits: Digits,
+  leading: Leading,
+  well: Well,
+  quality: Bool,
+) {
+  cycles = each(leading * 10.pow(digits - 1), 10.pow(digits) - 1)
+  number = each(1, cycles.ceil_div(2), cycles)
+  second = number * each(330, 3599)
+  style =
+    Options { cycles, hold: false, fault: [], change: [], quality, limit: [], period: none }.style()
+
+  headings = header(style)
+  gas_at = headings.find_bytes("gas") else panic("there's a heading for the gas")
+  ends = word_ends(headings)
+  expect ends[0] == max(digits, 5) and ends[1] == ends[0] + 1 + max(digits, 3) + ":00:00".size
+
+  // The gas and a period's counts line up on the left, and everything else on the right.
+  sample = Cycle { stream: :sample, backflush_tick: 960, outcome: :published(well_gas(well)) }
+  published = row(number, 50 * second, sample, style)
+  expect published[gas_at..].starts_with("sample")
+  expect word_ends(published)[..2] == ends[..2] and word_ends(published)[3..] == ends[3..]
+
+  // The longest period holds about 8,000 cycles.
+  var period = Period.first(44_640)
+  for _ in 0..each(1, 10_000) { period.count(1, sample) }
+  line = period_line(period, second, style)
+  expect line[gas_at..].starts_with("{period.samples} of ")
+  expect word_ends(line)[..2] == ends[..2] and word_ends(line)[5..] == ends[4..]
+
+  rejected = row(number, 50 * second, Cycle { ..sample, outcome: :rejected(:spike) }, style)
+  expect rejected[..ends[3]] == published[..ends[3]]
 }
