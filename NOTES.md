@@ -31,6 +31,15 @@ None.
 ## Other rules
 These are the rules that neither SPEC.md nor README.md gives.
 
+### The valves
+- The sample loop starts to refill five seconds after each injection. The backflush lasts to the
+  run's end, even if the run is rejected.
+- A reference run finds the valve's right time if its readings pass their checks, it has every peak
+  from nitrogen to propane, and the time is within the valve's range of 12 to 28 seconds. That time
+  is 19.2 seconds, scaled by how early or late its last named peak is beside the factory's.
+- Without `--hold`, a run that finds the right time moves the valve there, even if it's then
+  rejected.
+
 ### Rejections
 - A cycle that's still unsteady after half an hour is rejected without an injection. Once gas is
   injected, the run lasts its five minutes whatever goes wrong.
@@ -47,15 +56,21 @@ These are the rules that neither SPEC.md nor README.md gives.
 - A percentage in a reason is rounded away from a good run, so it never reads as the limit itself.
 
 ### Figures
-- A component with no peak is published as 0. Unidentified area within the limit is left out.
+- Each peak's area is turned into an amount, in whole millionths of the gas in one injection, and
+  the amounts are scaled to a million, to within one part. A component with no peak is published
+  as 0. Unidentified area within the limit is left out.
 - With x as each printed share over a million, Z = 1 − (Σxs)², HV = Σxh/Z, RD = 0.9996·Σxd/Z and
   Wobbe = HV/√RD. The constants h, d and s are in src/quality.stet. Nothing is rounded until it's
   printed, and then to the nearest, with a half going up.
-- A mean's quality is worked out from its rounded shares.
+- A mean is rounded so that each running total of its shares, from the left, is the exact one
+  rounded down. Its quality is worked out from those rounded shares.
 
 ### The table
 - `cycle` is as wide as the `--cycles` number has digits, and at least 5. `time` has room for that
   many digits of hours, and at least 3.
+- A mark lists every figure that's outside its limit, in column order.
+- Every period from 0:00:00 to the last cycle's gets one line, even if it's empty, after its own
+  rows and before any later ones.
 - A cycle belongs to a period by the whole second that its row prints. A row exactly at a period's
   end belongs to that period, and if it's the last row, the period's line says `mean`.
 

@@ -17,6 +17,17 @@ test "a held valve keeps its time, and the samples are still measured" {
     """
 }
 
+test "a held valve that the columns have left says where it should switch" {
+  expect output_of("--hold --cycles 5 --samples 1 --gas rich --drift -4 --backflush 19.41s") == """
+    cycle      time  gas        valve    C6+     N2    CH4    CO2   C2H6   C3H8    iC4    nC4    iC5    nC5
+        1   0:17:36  reference 19.40s    984  24785 896511  10149  49418  10159   2953   3044    982   1015
+        2   0:23:06  sample    19.40s   5998   9000 759976  20001 110010  55000   9998  19004   5004   6009
+        3   0:28:36  reference 19.40s    984  24782 896510  10148  49423  10160   2952   3043    981   1017
+        4   0:34:06  sample    19.40s   6001   9000 759981  20003 110000  54997  10001  19007   5008   6002
+        5   0:39:36  reference 19.40s  rejected: the valve is mistimed, and should switch at 18.56s
+    """
+}
+
 test "publishing starts again when the columns drift to a held valve's time" {
   expect output_of("--hold --cycles 6 --backflush 21s --drift 10 --gas lean") == """
     cycle      time  gas        valve    C6+     N2    CH4    CO2   C2H6   C3H8    iC4    nC4    iC5    nC5
